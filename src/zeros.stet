@@ -1,0 +1,94 @@
+// Finds the positive zeros of the Bessel functions, one order after another. A scan proposes each
+// order's zeros, and they're only accepted if they interlace with those of the order below.
+import math { pi }
+import ./bessel { Order }
+import ./roots
+
+// rows[m] has the zeros of order m, up to and including the first one that's past the limit. That
+// extra zero shows that the row didn't stop early, and the last row has nothing else.
+pub type Zeros { pub readonly limit: F64, pub readonly rows: List<List<F64>> }
+  claim @rows.size > 0 and @rows[@rows.size - 1].size == 1
+  claim every row in @rows { ends_just_past(row, @limit) }
+  claim fits_order_zero(@rows[0])
+  claim every order in 1..@rows.size { interlaces(@rows[order - 1], @rows[order]) }
+
+// Every search of this order gave a root that broke the pattern.
+pub data BrokenPattern { order: Order }
+
+// Zeros of one order are always further apart than this.
+const least_gap = 3.0
+
+// Each search uses the next of these steps, so that it asks the library about different points.
+// They're all under least_gap, so no step can cross two zeros.
+const scan_steps = [1.0, 0.37, 0.11]
+
+fn ends_just_past(row: [F64], limit: F64) -> Bool {
+  row.size > 0 and row[row.size - 1] > limit and every i in 0..row.size - 1 { row[i] <= limit }
+}
+
+// Order 0 has no row below it. But its nth zero is known to lie between (n - 1/4)π and (n - 1/8)π
+// (Watson, Theory of Bessel Functions, 15.32), which anchors the count for all the other rows.
+fn fits_order_zero(row: [F64]) -> Bool {
+  every i in 0..row.size { (F64(i) + 0.75) * pi < row[i] < (F64(i) + 0.875) * pi }
+}
+
+// The nth zero of an order lies between the nth and the next of the order below (DLMF 10.21.2).
+// Where that next one is past the end of its row, the earliest that it could be stands in for it.
+// That rejects no true zero, since raising the order moves a zero by less than π/2.
+fn interlaces(below: [F64], row: [F64]) -> Bool {
+  row.size <= below.size and every i in 0..row.size {
+    below[i] < row[i] < (below.get(i + 1) else (below[i] + least_gap))
+  }
+}
+
+// Brackets each change of sign and narrows it, until a zero is past the limit. Returns none if a
+// bracket held no root, or if the sign stopped changing.
+fn scan(order: Order, limit: F64, step: F64) -> List<F64>? {
+  // A Bessel function has no positive zero before x reaches its order.
+  var row = List<F64>(), low = F64(order), was_negative = bessel.value(order, low) < 0.0
+
+  // Every order that's searched has a zero between the limit and this.
+  give_up_at = 2.0 * limit + 10.0
+  while low < give_up_at {
+    high = low + step
+    is_negative = bessel.value(order, high) < 0.0
+    if is_negative != was_negative {
+      zero = try roots.narrow(low, high, x => bessel.value(order, x))
+      row.push(zero)
+      if zero > limit { return row }
+    }
+
+    low = high
+    was_negative = is_negative
+  }
+
+  none
+}
+
+// Searches until an order's zeros fit the pattern. One wrong root shifts the count of all that
+// follow it, so the whole row is rejected with it.
+fn find_row(order: Order, limit: F64, fits: fn([F64]) -> Bool) -> List<F64> {
+  for step in scan_steps {
+    if scan(order, limit, step) is some(row) and ends_just_past(row, limit) and fits(row) {
+      return row
+    }
+  }
+
+  fail BrokenPattern { order }
+}
+
+// Finds every zero of every order, up to the limit.
+pub fn Zeros.find(limit: F64) -> Zeros {
+  claim if succeeds { identical(result.limit, limit) }
+
+  var rows: List<List<F64>> = [find_row(0, limit, row => fits_order_zero(row))]
+
+  // An order's first zero is above that of the order below, so the first order with none up to the
+  // limit is the last that's needed.
+  while rows[rows.size - 1].size > 1 {
+    next = find_row(rows.size, limit, row => interlaces(rows[rows.size - 1], row))
+    rows.push(next)
+  }
+
+  Zeros { limit, rows }
+}

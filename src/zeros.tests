@@ -1,0 +1,103 @@
+import ./bessel { BadValue, Libm }
+
+const reference: [u8] = embed "../test/reference/zeros.txt"
+
+fn expect_same_rows(found: Zeros, expected: [List<F64>]) {
+  expect found.rows.map(row => row.size) == expected.map(row => row.size)
+  for order, row in expected {
+    for i, zero in row { expect (found.rows[order][i] - zero).abs() <= 1e-8 }
+  }
+}
+
+test "every zero up to 77 agrees with mpmath's" {
+  text = reference.utf8() else panic("the reference is text")
+  expected =
+    text.lines().map(line => line.words().map(word => word.to_float() else panic("a zero")))
+  expect_same_rows(Zeros.find(77.0), expected)
+}
+
+test "a skipped, repeated or false zero doesn't interlace" {
+  below = [2.405, 5.520, 8.654, 11.792]
+  expect interlaces(below, [3.832, 7.016, 10.173])
+  expect interlaces(below, [3.832, 7.016, 10.173, 13.324])
+  expect not interlaces(below, [7.016, 10.173])
+  expect not interlaces(below, [3.832, 10.173])
+  expect not interlaces(below, [3.832, 3.832, 7.016])
+  expect not interlaces(below, [3.832, 5.0, 7.016])
+  expect not interlaces(below, [3.832, 5.520])
+  expect not interlaces(below, [3.832, 7.016, 10.173, 16.471])
+  expect not interlaces(below, [3.832, 7.016, 10.173, 13.324, 16.471])
+}
+
+test "order 0 can't skip or repeat a zero either" {
+  expect fits_order_zero([2.405, 5.520, 8.654])
+  expect not fits_order_zero([5.520, 8.654])
+  expect not fits_order_zero([2.405, 2.405, 5.520])
+}
+
+// The library, with the sign of one order's values reversed or removed over a range of x. It mends
+// itself once it has started `bad_scans` scans of that order and starts another.
+type Fault = reversed | unsigned
+type Faulty { fault: Fault, order: Int, from: F64, to: F64, bad_scans: Int, scans: Int = 0 }
+
+Faulty is Libm {
+  fn jn(edit self, order: Order, x: F64) -> F64 {
+    truth = Libm.jn(order, x)
+    if order != @order { return truth }
+    if x == F64(order) { @scans += 1 }
+    if @scans > @bad_scans or x < @from or x > @to { return truth }
+    match @fault {
+      :reversed => -truth
+      :unsigned => truth.abs()
+    }
+  }
+}
+
+test "when a search skips two zeros, its roots are rejected and searched for again" {
+  expected = Zeros.find(12.0)
+  order = each(0..3)
+  bad_scans = each(1, 2)
+  with Libm = Faulty { fault: :unsigned, order, from: 0.0, to: 9.0, bad_scans } {
+    expect_same_rows(Zeros.find(12.0), expected.rows)
+    expect Libm.scans == bad_scans + 1
+  }
+}
+
+test "a library that keeps breaking the pattern gives an error" {
+  order = each(0..3)
+  with Libm = Faulty { fault: each(Fault.all), order, from: 4.5, to: 99.0, bad_scans: 99 } {
+    expect Zeros.find(12.0) fails BrokenPattern { order }
+  }
+}
+
+test "a value that's out of range stops the search" {
+  Libm.jn.answer_next(F64.nan())
+  expect Zeros.find(12.0) fails BadValue { .. }
+}
+
+type SmallOrder = Int where 0 <= it <= 8
+type Tenths = Int where 0 <= it <= 160
+
+test "wherever the signs go wrong, the zeros are right or there are none" (
+  fault: Fault,
+  order: SmallOrder,
+  from: Tenths,
+  length: Tenths,
+  recovers: Bool,
+) {
+  expected = Zeros.find(12.0)
+  with Libm = Faulty {
+    fault,
+    order,
+    from: F64(from) / 10.0,
+    to: F64(from + length) / 10.0,
+    bad_scans: if recovers { 1 } else { 99 },
+  } {
+    found = Zeros.find(12.0) catch BrokenPattern(_) {
+      expect not recovers
+      return
+    }
+
+    expect_same_rows(found, expected.rows)
+  }
+}
