@@ -1,0 +1,74 @@
+// The vibrations of an ideal head, in order of pitch. Each Bessel zero gives one.
+import ./zeros { Zeros }
+
+// The list goes up to this many times the lowest pitch, which is five octaves.
+pub const highest_ratio = 32.0
+
+// This is just over highest_ratio times the first zero of order 0.
+const zero_limit = 77.0
+
+// A mode has `diameters` still lines across the head, which is its Bessel order, and `circles`
+// still circles, counting the rim. Its frequency is proportional to its zero.
+pub data Mode { diameters: Int, circles: Int, zero: F64 }
+
+pub fn Mode.name(self) -> Text { "({@diameters},{@circles})" }
+
+pub data Overtones { zeros: Zeros, modes: List<Mode> }
+
+pub fn Overtones.find() -> Overtones {
+  zeros = Zeros.find(zero_limit)
+  Overtones { modes: modes_by_pitch(zeros), zeros }
+}
+
+// The mode's frequency as a multiple of the lowest pitch.
+pub fn Overtones.ratio(self, mode: Mode) -> F64 { mode.zero / @zeros.rows[0][0] }
+
+// Whether the mode is one of the table's, with its own zero, and isn't past the limit.
+spec fn is_in_table(zeros: Zeros, mode: Mode) -> Bool {
+  0 <= mode.diameters < zeros.rows.size
+    and 1 <= mode.circles < zeros.rows[mode.diameters].size
+    and identical(mode.zero, zeros.rows[mode.diameters][mode.circles - 1])
+}
+
+spec fn times_listed(modes: [Mode], diameters: Int, circles: Int) -> Int {
+  modes.count(mode => mode.diameters == diameters and mode.circles == circles)
+}
+
+fn modes_by_pitch(zeros: Zeros) -> List<Mode> {
+  // No overtone is skipped, counted twice or made up.
+  claim every order, row in zeros.rows {
+    every i, zero in row {
+      if zero <= zeros.limit { times_listed(result, order, i + 1) == 1 }
+    }
+  }
+
+  claim every mode in result { is_in_table(zeros, mode) }
+  claim every i in 1..result.size { result[i - 1].zero <= result[i].zero }
+
+  var modes = List<Mode>()
+  for diameters, row in zeros.rows {
+    invariant every order: Int, n: Int {
+      times_listed(modes, order, n)
+        == if 0 <= order < diameters and 1 <= n < zeros.rows[order].size { 1 } else { 0 }
+    }
+
+    // A row's last zero is past the limit, where other rows may have gaps.
+    for circles in 1..row.size {
+      invariant every order: Int, n: Int {
+        times_listed(modes, order, n)
+          == if 0 <= order < diameters and 1 <= n < zeros.rows[order].size {
+            1
+          } else if order == diameters and 1 <= n < circles {
+            1
+          } else {
+            0
+          }
+      }
+
+      modes.push(Mode { diameters, circles, zero: row[circles - 1] })
+    }
+  }
+
+  modes.sort_by(mode => mode.zero)
+  modes
+}
