@@ -26,6 +26,11 @@ pub Diameter is FromText {
   }
 }
 
+// The distance from the center to a point that's this fraction of the way to the rim.
+pub fn Diameter.distance_text(self, fraction: F64) -> Text {
+  "{(fraction * @length / 2.0).to_fixed(@unit.places)} {@unit.symbol}"
+}
+
 pub data Head { diameter: Diameter, lowest: Hertz }
 
 test "a diameter is a positive length with a unit" {

@@ -1,10 +1,11 @@
 // drumhead --diameter LENGTH --lowest HZ
 //
-// Prints the overtones of an ideal drumhead.
+// Prints the overtones of an ideal drumhead, and where to damp each.
 import cli
 import io
 import system
 import ./bessel
+import ./damper
 import ./head { Diameter, Head, Hertz }
 import ./overtones { Overtones }
 import ./report { Report }
@@ -13,7 +14,7 @@ import ./zeros
 // This many modes are within the five octaves that are worked out.
 type Count = Int where 1 <= it <= 734, "must be from 1 to 734, which covers five octaves"
 
-// Predicts a drumhead's overtones.
+// Predicts a drumhead's overtones, and says where to try a damper.
 data Options {
   diameter: Diameter,  // the head's diameter, such as 14in, 35.5cm or 355mm
   lowest: Hertz,       // its lowest pitch, in hertz
@@ -34,6 +35,7 @@ fn main() -> u8 {
   text = report_text(options) catch e {
     problem = match e {
       bessel.BadValue(bad) => "jn({bad.order}, {bad.x}) gave {bad.value}, which is out of range"
+      damper.NoCrest(missing) => "order {missing.order} has no crest between two of its zeros"
       zeros.BrokenPattern(broken) =>
         "no search of order {broken.order} gave zeros that fit the pattern"
     }

@@ -5,15 +5,15 @@ import ./bessel { Libm }
 
 fn with_tool(scene: fn()) { scenarios.run(main, autostart: false, scene) }
 
-test "the overtones are listed as frequencies and notes" with scenarios {
+test "the overtones are listed with their notes and dampers" with scenarios {
   table = """
     An ideal 14 in head whose lowest pitch is 110.0 Hz:
 
-    Mode   Ratio  Frequency  Note
-    (0,1)  1.000   110.0 Hz  A2 +0
-    (1,1)  1.593   175.3 Hz  F3 +6
-    (2,1)  2.136   234.9 Hz  A#3 +14
-    (0,2)  2.295   252.5 Hz  B3 +39
+    Mode   Ratio  Frequency  Note      Damper    Or at  Pair
+    (0,1)  1.000   110.0 Hz  A2 +0     center        -     -
+    (1,1)  1.593   175.3 Hz  F3 +6    3.36 in        -   90°
+    (2,1)  2.136   234.9 Hz  A#3 +14  4.16 in        -   45°
+    (0,2)  2.295   252.5 Hz  B3 +39    center  4.86 in     -
 
     """
   with_tool(() => {

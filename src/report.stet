@@ -1,5 +1,6 @@
 // Words the results for the maker.
 import unicode
+import ./damper { Spots }
 import ./head { Head }
 import ./overtones { Mode, Overtones }
 import ./pitch
@@ -14,22 +15,38 @@ fn Report.hertz(self, mode: Mode) -> F64 { @head.lowest * @overtones.ratio(mode)
 
 fn frequency_text(hertz: F64) -> Text { "{hertz.to_fixed(1)} Hz" }
 
+const damper_headings: List<Text> = ["Damper", "Or at", "Pair"]
+
+fn Report.damper_cells(self, mode: Mode) -> List<Text> {
+  spots = Spots.find(@overtones.zeros, mode)
+  [
+    if mode.diameters == 0 { "center" } else { @head.diameter.distance_text(spots.strongest) },
+    if mode.circles == 1 { "-" } else { @head.diameter.distance_text(spots.outermost) },
+    if damper.second_damper_degrees(mode) is some(angle) { "{angle.round_to(1)}°" } else { "-" },
+  ]
+}
+
 // Lists the lowest `count` modes.
 pub fn Report.overtone_table(self, count: Size) -> Text {
-  var rows: List<List<Text>> = [["Mode", "Ratio", "Frequency", "Note"]]
+  var rows: List<List<Text>> = [["Mode", "Ratio", "Frequency", "Note"] + damper_headings]
   for mode in @overtones.modes[..count] {
     hertz = @hertz(mode)
     ratio = @overtones.ratio(mode).to_fixed(3)
-    rows.push([mode.name(), ratio, frequency_text(hertz), pitch.note(hertz)])
+    rows.push([mode.name(), ratio, frequency_text(hertz), pitch.note(hertz)] + @damper_cells(mode))
   }
 
   "An ideal {@head.diameter} head whose lowest pitch is {frequency_text(@head.lowest)}:\n\n"
-    + unicode.format_table(rows, [:left, :right, :right])
+    + unicode.format_table(rows, [:left, :right, :right, :left, :right, :right, :right])
 }
 
 pub const explanation = """
   Mode (2,1) has 2 still lines across the head and 1 still circle, counting
   the rim. A note's + or - is in cents, and 100 cents make a semitone.
+
+  "Damper" is the distance from the center at which the mode moves most.
+  "Or at" is a weaker spot nearer the rim, which spares more of the lowest
+  pitch. A mode with still lines can turn to dodge one damper. If the ring
+  stays, add a second at the same distance, "Pair" degrees around the head.
 
   A real drum is not ideal. The air that the head has to move lowers its
   pitches, the low ones most. Air trapped in the shell raises the (0,n) modes,

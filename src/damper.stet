@@ -1,0 +1,48 @@
+// Finds where a mode moves most, which is where a damper takes the most energy from it. Along a
+// radius, the mode's shape is its Bessel function, stretched so that its zero falls on the rim.
+import ./bessel { Order }
+import ./overtones { Mode }
+import ./roots
+import ./zeros { Zeros }
+
+// Distances from the center, as fractions of the radius. The innermost crest is the tallest, and
+// the outermost is the furthest from the sticks. They're the same if the only circle is the rim.
+pub type Spots { pub readonly strongest: F64, pub readonly outermost: F64 }
+  claim 0.0 <= @strongest <= @outermost < 1.0
+
+// The library's values had no crest between two zeros of this order.
+pub data NoCrest { order: Order }
+
+// The derivative of J(order, x), for x above 0 (DLMF 10.6.2).
+fn slope(order: Order, x: F64) -> F64 {
+  F64(order) / x * bessel.value(order, x) - bessel.value(order + 1, x)
+}
+
+// Returns the x of the one crest that's just before row[index], in an order's row of zeros.
+fn crest_before(order: Order, row: [F64], index: Int) -> F64 {
+  if order == 0 and index == 0 { return 0.0 }
+
+  // A Bessel function is still rising when x reaches its order.
+  from = if index == 0 { F64(order) } else { row[index - 1] }
+  roots.narrow(from, row[index], x => slope(order, x)) else fail NoCrest { order }
+}
+
+pub fn Spots.find(zeros: Zeros, mode: Mode) -> Spots {
+  order = mode.diameters
+  row = zeros.rows[order]
+  strongest = crest_before(order, row, 0) / mode.zero
+  outermost = if mode.circles == 1 {
+    strongest
+  } else {
+    crest_before(order, row, mode.circles - 1) / mode.zero
+  }
+
+  if not (0.0 <= strongest <= outermost < 1.0) { fail NoCrest { order } }
+  Spots { strongest, outermost }
+}
+
+// A mode with still lines can turn until one of them lies under a single damper. A second damper
+// this many degrees around the head is then on a crest.
+pub fn second_damper_degrees(mode: Mode) -> F64? {
+  if mode.diameters == 0 { none } else { 90.0 / F64(mode.diameters) }
+}

@@ -1,0 +1,52 @@
+import ./bessel { Libm }
+import ./overtones { Overtones }
+
+// The crests are from Abramowitz and Stegun, table 9.5.
+test "the spots are at the textbook's crests" {
+  table = Overtones.find()
+  for (name, strongest, outermost) in [
+    ("(0,1)", 0.0, 0.0),
+    ("(0,2)", 0.0, 3.83171),
+    ("(1,1)", 1.84118, 1.84118),
+    ("(2,1)", 3.05424, 3.05424),
+    ("(1,3)", 1.84118, 8.53632),
+  ] {
+    mode = table.modes.first_where(each => each.name() == name) else panic("it's listed")
+    spots = Spots.find(table.zeros, mode)
+    expect (spots.strongest * mode.zero - strongest).abs() < 1e-5
+    expect (spots.outermost * mode.zero - outermost).abs() < 1e-5
+  }
+}
+
+fn movement(mode: Mode, fraction: F64) -> F64 {
+  Libm.jn(mode.diameters, fraction * mode.zero).abs()
+}
+
+// This samples each mode's shape, and doesn't use its slope.
+test "no mode moves more anywhere else, and no spot is on a still circle" {
+  table = Overtones.find()
+  for mode in table.modes {
+    spots = Spots.find(table.zeros, mode)
+    inner = movement(mode, spots.strongest)
+    outer = movement(mode, spots.outermost)
+    expect outer > 0.09 * inner
+    for step in 0..=100 {
+      fraction = F64(step) / 100.0
+      most = if fraction < spots.outermost { inner } else { outer }
+      expect movement(mode, fraction) <= most + 1e-12
+    }
+  }
+}
+
+type Flat {}
+
+Flat is Libm {
+  fn jn(self, _order: Order, _x: F64) -> F64 { 0.1 }
+}
+
+test "a library that shows no crest gives an error" {
+  table = Overtones.find()
+  with Libm = Flat {} {
+    expect Spots.find(table.zeros, table.modes[3]) fails NoCrest { order: 0 }
+  }
+}
