@@ -1,7 +1,9 @@
 // What the maker has measured.
 
-// The upper limit only keeps a frequency's overtones finite.
-pub type Hertz = F64 where 0.0 < it <= 1e300, "must be a number of hertz above 0, and at most 1e300"
+// The limits only keep a frequency's overtones within what a float holds at full precision.
+pub type Hertz = F64
+  where 1e-300 <= it <= 1e300,
+    "must be a number of hertz above 0 (at least 1e-300, and at most 1e300)"
 
 // Lengths are printed to a millimeter or better.
 pub table Unit | symbol: Str | places: Int {

@@ -1,6 +1,6 @@
-// drumhead --diameter LENGTH --lowest HZ
+// drumhead --diameter LENGTH --lowest HZ [PEAK...]
 //
-// Prints the overtones of an ideal drumhead, and where to damp each.
+// Prints the overtones of an ideal drumhead, the likely match for each peak, and where to damp it.
 import cli
 import io
 import system
@@ -8,26 +8,36 @@ import ./bessel
 import ./damper
 import ./head { Diameter, Head, Hertz }
 import ./overtones { Overtones }
+import ./peaks
 import ./report { Report }
 import ./zeros
 
 // This many modes are within the five octaves that are worked out.
 type Count = Int where 1 <= it <= 734, "must be from 1 to 734, which covers five octaves"
 
-// Predicts a drumhead's overtones, and says where to try a damper.
+// Predicts a drumhead's overtones, matches them to measured peaks, and says where to try a damper.
 data Options {
+  peaks: List<Hertz>,  // the peaks that you measured, in hertz
   diameter: Diameter,  // the head's diameter, such as 14in, 35.5cm or 355mm
   lowest: Hertz,       // its lowest pitch, in hertz
   count: Count = 12,   // how many modes to list
 }
 
 Options is cli.Cli {
-  diameter as "-d --diameter LENGTH", lowest as "-l --lowest HZ", count as "-n --count N"
+  peaks as "PEAK",
+  diameter as "-d --diameter LENGTH",
+  lowest as "-l --lowest HZ",
+  count as "-n --count N"
 }
 
 fn report_text(options: Options) -> Text {
-  results = Report(Head { diameter: options.diameter, lowest: options.lowest }, Overtones.find())
-  [results.overtone_table(options.count), report.explanation].join("\n")
+  drumhead = Head { diameter: options.diameter, lowest: options.lowest }
+  results = Report { head: drumhead, overtones: Overtones.find() }
+  var paragraphs: List<Text> = [results.overtone_table(options.count)]
+  paragraphs.append(peaks.paragraphs(results, options.peaks))
+  if not options.peaks.is_empty() { paragraphs.push(peaks.explanation) }
+  paragraphs.push(report.explanation)
+  paragraphs.join("\n")
 }
 
 fn main() -> u8 {

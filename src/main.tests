@@ -22,6 +22,30 @@ test "the overtones are listed with their notes and dampers" with scenarios {
   })
 }
 
+test "each peak gets a verdict, in the order given" with scenarios {
+  verdicts = """
+    Peak at 399 Hz (G4 +31): AMBIGUOUS. It fits 2 overtones about equally well.
+      Mode   Frequency    Peak is   Damper    Or at  Pair
+      (5,1)   401.2 Hz  -10 cents  13.0 cm        -   18°
+      (0,3)   395.8 Hz  +14 cents   center  14.4 cm     -
+
+    Peak at 205 Hz (G#3 -22): NO MATCH. It fits no overtone within 50 cents.
+      It's -236 cents from the nearest, (2,1) at 234.9 Hz.
+      It may be a shifted overtone, or come from the shell, air or hardware.
+
+    Peak at 385 Hz (G4 -31): likely (2,2).
+      Mode   Frequency   Peak is  Damper    Or at  Pair
+      (2,2)   385.0 Hz  +0 cents  6.4 cm  14.1 cm   45°
+      It also fits (0,3), but less well, at -48 cents.
+
+    """
+  with_tool(() => {
+    result = run_command("-d 35.5cm -l 110 -n 1 399 205 385")
+    expect result.exit_code == 0 and result.stderr == ""
+    expect result.stdout.ends_with("\n{verdicts}\n{peaks.explanation}\n{report.explanation}")
+  })
+}
+
 test "a measurement that makes no sense is refused" with scenarios {
   with_tool(() => {
     for (arguments, complaint) in [
@@ -31,6 +55,9 @@ test "a measurement that makes no sense is refused" with scenarios {
       ("-d 14in -l -110", "above 0"),
       ("-d 14in -l 1e308", "at most"),
       ("-d 14in -l nan", "--lowest"),
+      ("-d 14in -l 5e-324", "at least"),
+      ("-d 14in -l 110 176 0", "PEAK"),
+      ("-d 14in -l 110 F3", "PEAK"),
       ("-d 14in", "--lowest"),
       ("-d 14in -l 110 -n 735", "five octaves"),
     ] {

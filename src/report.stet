@@ -1,23 +1,19 @@
-// Words the results for the maker.
+// Words one head's overtones for the maker.
 import unicode
 import ./damper { Spots }
 import ./head { Head }
 import ./overtones { Mode, Overtones }
 import ./pitch
 
-pub type Report { head: Head, overtones: Overtones }
+pub data Report { head: Head, overtones: Overtones }
 
-pub fn Report.new(take head: Head, take overtones: Overtones) -> Report {
-  Report { head, overtones }
-}
+pub fn Report.hertz(self, mode: Mode) -> F64 { @head.lowest * @overtones.ratio(mode) }
 
-fn Report.hertz(self, mode: Mode) -> F64 { @head.lowest * @overtones.ratio(mode) }
+pub fn frequency_text(hertz: F64) -> Text { "{hertz.to_fixed(1)} Hz" }
 
-fn frequency_text(hertz: F64) -> Text { "{hertz.to_fixed(1)} Hz" }
+pub const damper_headings: List<Text> = ["Damper", "Or at", "Pair"]
 
-const damper_headings: List<Text> = ["Damper", "Or at", "Pair"]
-
-fn Report.damper_cells(self, mode: Mode) -> List<Text> {
+pub fn Report.damper_cells(self, mode: Mode) -> List<Text> {
   spots = Spots.find(@overtones.zeros, mode)
   [
     if mode.diameters == 0 { "center" } else { @head.diameter.distance_text(spots.strongest) },

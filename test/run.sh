@@ -18,8 +18,17 @@ expect_text() {
   grep -qF -- "$2" "$1" || { echo "expected '$2' in $1, but got: $(cat "$1")"; exit 1; }
 }
 
-expect_exit 0 "$PROGRAM" --diameter 14in --lowest 110
-expect_text out '175.3 Hz'
+expect_exit 0 "$PROGRAM" --diameter 14in --lowest 110 176 399 205
+expect_text out 'Peak at 176 Hz (F3 +14): likely (1,1).'
+expect_text out 'Peak at 399 Hz (G4 +31): AMBIGUOUS.'
+expect_text out 'Peak at 205 Hz (G#3 -22): NO MATCH.'
+
+# A peak every 10 Hz, across all that anyone can hear.
+expect_exit 0 "$PROGRAM" --diameter 14in --lowest 110 $(seq 20 10 20000)
+test "$(grep -c '^Peak at' out)" = 1999
+
+expect_exit 0 "$PROGRAM" --diameter 1e308mm --lowest 1e300 1e-300 1e300
+expect_exit 0 "$PROGRAM" --diameter 1e-308mm --lowest 1e-300 1e-300 1e300
 
 expect_exit 0 "$PROGRAM" --diameter 14in --lowest 110 --count 734
 test "$(grep -c '^([0-9]*,[0-9]*) .* Hz' out)" = 734

@@ -1,0 +1,87 @@
+import ./head { Diameter, Head }
+import ./overtones { Overtones }
+import ./zeros { Zeros }
+
+const reference: [u8] = embed "../test/reference/zeros.txt"
+
+fn head_at(lowest: Hertz) -> Report {
+  diameter = Diameter.read("14in") else panic("it's a diameter")
+  Report { head: Head { diameter, lowest }, overtones: Overtones.find() }
+}
+
+// The name and frequency of each mode of a head at 100 Hz, from mpmath's zeros.
+fn model_modes() -> List<(Text, F64)> {
+  var modes = List<(Text, F64)>()
+  for order, line in reference.utf8_lossy().lines() {
+    for i, word in line.words().list() {
+      zero = word.to_float() else panic("it's a number")
+      modes.push(("({order},{i + 1})", 100.0 * zero / 2.404825558))
+    }
+  }
+
+  modes
+}
+
+// The names of the modes that a peak's paragraph should offer a damper for.
+fn model_candidates(modes: [(Text, F64)], peak: F64) -> List<Text> {
+  cents = modes.map(((_, hertz)) => (1200.0 * (peak / hertz).ln() / F64(2).ln()).abs().round())
+  best = cents.min_by(each => each) else panic("there are modes")
+  var names = List<Text>()
+  for i, (name, _) in modes {
+    if best <= 50.0 and cents[i] <= best + 25.0 { names.push(name) }
+  }
+
+  names.sorted()
+}
+
+test "the printed verdicts agree with a plain model, from below the lowest pitch to 30 times it" {
+  results = head_at(100.0)
+  modes = model_modes()
+  for step in 0..=300 {
+    peak = 3000.0 / F64(1.012).powi(step)
+    expected = model_candidates(modes, peak)
+    [text] = paragraphs(results, [peak]) else panic("one peak has one paragraph")
+    offered =
+      text.lines().filter(line => line.starts_with("  (")).map(line => "{line.trim().cut(' ').0}")
+    expect offered.sorted() == expected
+    expect text.contains("NO MATCH") == (expected.size == 0)
+    expect text.contains("likely") == (expected.size == 1)
+    expect text.contains("AMBIGUOUS") == (expected.size > 1)
+  }
+}
+
+test "a peak below the lowest pitch puts that pitch in doubt" {
+  expect paragraphs(head_at(110.0), [90.0])[0].contains("check that pitch")
+}
+
+test "a peak among the crowded overtones is ambiguous, and none is named" {
+  text = paragraphs(head_at(100.0), [each(3000.1, 20_000.0, 1e300)])[0]
+  expect text.contains("AMBIGUOUS. It's over 30 times") and not text.contains("Damper")
+}
+
+// Past 220, the zeros of order 0 alone are close enough, since they're under π apart.
+test "the crowded overtones really are closer together than the margin" {
+  var all = List<F64>()
+  for row in Zeros.find(222.0).rows { all.extend(row[..row.size - 1]) }
+  all.sort_by(zero => zero)
+  for i in 1..all.size {
+    if all[i] > crowded_ratio * all[0] {
+      expect pitch.cents_above(all[i], all[i - 1]) < matching.margin
+    }
+  }
+}
+
+test "the list reaches past every rival of the highest peak that's compared with it" {
+  expect pitch.cents_above(overtones.highest_ratio, crowded_ratio)
+    > matching.tolerance + matching.margin
+}
+
+test "different peaks with one likely match bring a caution, and a repeated peak doesn't" {
+  results = head_at(110.0)
+  expect paragraphs(results, [176.0, 235.0, 178.0])[3..] == [
+    "CAUTION: 176 Hz and 178 Hz match the same overtone, (1,1).\n"
+      + "  Uneven tension can split it in two. If the head is even, only one is it.\n",
+  ]
+  expect paragraphs(results, [252.0, 254.0])[2].contains("at most one of them")
+  expect paragraphs(results, [176.0, 176.0]).size == 2
+}
