@@ -12,6 +12,9 @@ import ./peaks
 import ./report { Report }
 import ./zeros
 
+// Nothing uses a value from the C library that hasn't been checked.
+claim never uses bessel.Libm except [bessel.value]
+
 // This many modes are within the five octaves that are worked out.
 type Count = Int where 1 <= it <= 734, "must be from 1 to 734, which covers five octaves"
 
