@@ -16,3 +16,16 @@
 5. If my peak fits no overtone, I'm told so, and I'm not sent to damp the nearest one.
 6. A suggested damper is on the head, where that overtone moves, and never on one of its still
    circles.
+
+## Other rules that a user would notice
+- Distances are rounded to whole cents before a peak is judged, so verdicts agree with what's printed.
+- A rival counts even if it's just outside the tolerance: 49 cents against 51 is ambiguous.
+- Peaks are compared with all the overtones, and not only those that `--count` lists.
+- A likely match also names any other overtone that's within the tolerance.
+- A peak over 30 times the lowest pitch is called ambiguous, with no candidates named.
+- A peak below the lowest pitch that fits nothing gets a hint to check that pitch.
+- The lowest pitch is itself listed and matched, as (0,1).
+- A mode and its turned twin have one pitch, so they're one overtone.
+- `--count` goes up to 734, which covers five octaves.
+- The diameter needs its unit, and dampers are given in that unit. It doesn't affect the pitches.
+- Notes are in equal temperament with A4 at 440 Hz, and are spelled with sharps.
