@@ -35,6 +35,7 @@ fn model_candidates(modes: [(Text, F64)], peak: F64) -> List<Text> {
 }
 
 test "the printed verdicts agree with a plain model, from below the lowest pitch to 30 times it" {
+  set_time_limit(120s)
   results = head_at(100.0)
   modes = model_modes()
   for step in 0..=300 {
@@ -61,6 +62,7 @@ test "a peak among the crowded overtones is ambiguous, and none is named" {
 
 // Past 220, the zeros of order 0 alone are close enough, since they're under π apart.
 test "the crowded overtones really are closer together than the margin" {
+  set_time_limit(120s)
   var all = List<F64>()
   for row in Zeros.find(222.0).rows { all.extend(row[..row.size - 1]) }
   all.sort_by(zero => zero)

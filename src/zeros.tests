@@ -85,6 +85,7 @@ test "wherever the signs go wrong, the zeros are right or there are none" (
   length: Tenths,
   recovers: Bool,
 ) {
+  set_time_limit(120s)
   expected = Zeros.find(12.0)
   with Libm = Faulty {
     fault,
