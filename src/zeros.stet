@@ -68,6 +68,9 @@ fn scan(order: Order, limit: F64, step: F64) -> List<F64>? {
 // Searches until an order's zeros fit the pattern. One wrong root shifts the count of all that
 // follow it, so the whole row is rejected with it.
 fn find_row(order: Order, limit: F64, fits: fn([F64]) -> Bool) -> List<F64> {
+  // It never gives up on an order until it has searched three times.
+  claim if fails BrokenPattern(_) { scan.calls.size == 3 }
+
   for step in scan_steps {
     if scan(order, limit, step) is some(row) and ends_just_past(row, limit) and fits(row) {
       return row
@@ -91,4 +94,33 @@ pub fn Zeros.find(limit: F64) -> Zeros {
   }
 
   Zeros { limit, rows }
+}
+
+// The claims on Zeros use the same functions as the search, so they'd share a slip in those. This
+// says what the checks are for, without them.
+pub proof fn no_zero_is_skipped_or_repeated(zeros: Zeros, order: Size) {
+  require order < zeros.rows.size
+
+  spec row = zeros.rows[order]
+
+  // A row only rises, and doesn't stop short of the limit. Nor do the rows.
+  claim every i in 1..row.size { row[i - 1] < row[i] }
+  claim row.size > 0 and row[row.size - 1] > zeros.limit
+  claim if row[0] <= zeros.limit { order + 1 < zeros.rows.size }
+
+  // The nth zero is between the nth and the next of the order below.
+  claim if order > 0 {
+    spec below = zeros.rows[order - 1]
+    every i, zero in row {
+      i < below.size and below[i] < zero and if i + 1 < below.size { zero < below[i + 1] }
+    }
+  }
+
+  // No two zeros in range of the order below lack one between them.
+  claim if order > 0 {
+    spec below = zeros.rows[order - 1]
+    every i in 1..below.size {
+      if below[i] <= zeros.limit { i - 1 < row.size and below[i - 1] < row[i - 1] < below[i] }
+    }
+  }
 }

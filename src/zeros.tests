@@ -63,6 +63,15 @@ test "when a search skips two zeros, its roots are rejected and searched for aga
   }
 }
 
+test "a value that's always wrong at one point is avoided by the next search" {
+  expected = Zeros.find(12.0)
+  order = each(0..3)
+  with Libm = Faulty { fault: :reversed, order, from: 10.0, to: 10.0, bad_scans: 99 } {
+    expect_same_rows(Zeros.find(12.0), expected.rows)
+    expect Libm.scans == 2
+  }
+}
+
 test "a library that keeps breaking the pattern gives an error" {
   order = each(0..3)
   with Libm = Faulty { fault: each(Fault.all), order, from: 4.5, to: 99.0, bad_scans: 99 } {
