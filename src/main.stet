@@ -7,16 +7,13 @@ import system
 import ./bessel
 import ./damper
 import ./head { Diameter, Head, Hertz }
-import ./overtones { Overtones }
+import ./overtones { Count, Overtones }
 import ./peaks
 import ./report { Report }
 import ./zeros
 
 // Nothing uses a value from the C library that hasn't been checked.
 claim never uses bessel.Libm except [bessel.value]
-
-// This many modes are within the five octaves that are worked out.
-type Count = Int where 1 <= it <= 734, "must be from 1 to 734, which covers five octaves"
 
 // Predicts a drumhead's overtones, matches them to measured peaks, and says where to try a damper.
 data Options {
@@ -49,6 +46,7 @@ fn main() -> u8 {
     problem = match e {
       bessel.BadValue(bad) => "jn({bad.order}, {bad.x}) gave {bad.value}, which is out of range"
       damper.NoCrest(missing) => "order {missing.order} has no crest between two of its zeros"
+      overtones.WrongCount(wrong) => "it gave {wrong.found} modes, which is the wrong number"
       zeros.BrokenPattern(broken) =>
         "no search of order {broken.order} gave zeros that fit the pattern"
     }

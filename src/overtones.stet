@@ -7,17 +7,39 @@ pub const highest_ratio = 32.0
 // This is just over highest_ratio times the first zero of order 0.
 const zero_limit = 77.0
 
+// This many Bessel zeros are under zero_limit.
+const mode_count = 734
+
+pub type Count = Int where 1 <= it <= mode_count, "must be from 1 to 734, which covers five octaves"
+
+// The library's zeros interlaced, but this many of them were in range, and not mode_count.
+pub data WrongCount { found: Size }
+
 // A mode has `diameters` still lines across the head, which is its Bessel order, and `circles`
 // still circles, counting the rim. Its frequency is proportional to its zero.
 pub data Mode { diameters: Int, circles: Int, zero: F64 }
 
 pub fn Mode.name(self) -> Text { "({@diameters},{@circles})" }
 
-pub data Overtones { zeros: Zeros, modes: List<Mode> }
+pub type Overtones { pub readonly zeros: Zeros, pub readonly modes: List<Mode> }
+  // No overtone is skipped, counted twice or made up.
+  claim lists_each_zero_once(@zeros, @modes)
+  claim every mode in @modes { is_in_table(@zeros, mode) }
+  claim every i in 1..@modes.size { @modes[i - 1].zero <= @modes[i].zero }
+  claim @zeros.limit == 77.0 and @modes.size == 734
 
 pub fn Overtones.find() -> Overtones {
   zeros = Zeros.find(zero_limit)
-  Overtones { modes: modes_by_pitch(zeros), zeros }
+  modes = modes_by_pitch(zeros)
+  if modes.size != mode_count { fail WrongCount { found: modes.size } }
+  Overtones { zeros, modes }
+}
+
+pub fn Overtones.lowest(self, count: Count) -> [Mode] {
+  // There are enough modes for any count that the command line accepts.
+  claim never panics
+
+  @modes[..count]
 }
 
 // The mode's frequency as a multiple of the lowest pitch.
@@ -28,20 +50,23 @@ spec fn is_in_table(zeros: Zeros, mode: Mode) -> Bool {
   0 <= mode.diameters < zeros.rows.size
     and 1 <= mode.circles < zeros.rows[mode.diameters].size
     and identical(mode.zero, zeros.rows[mode.diameters][mode.circles - 1])
+    and mode.zero <= zeros.limit
 }
 
 spec fn times_listed(modes: [Mode], diameters: Int, circles: Int) -> Int {
   modes.count(mode => mode.diameters == diameters and mode.circles == circles)
 }
 
-fn modes_by_pitch(zeros: Zeros) -> List<Mode> {
-  // No overtone is skipped, counted twice or made up.
-  claim every order, row in zeros.rows {
+spec fn lists_each_zero_once(zeros: Zeros, modes: [Mode]) -> Bool {
+  every order, row in zeros.rows {
     every i, zero in row {
-      if zero <= zeros.limit { times_listed(result, order, i + 1) == 1 }
+      if zero <= zeros.limit { times_listed(modes, order, i + 1) == 1 }
     }
   }
+}
 
+fn modes_by_pitch(zeros: Zeros) -> List<Mode> {
+  claim lists_each_zero_once(zeros, result)
   claim every mode in result { is_in_table(zeros, mode) }
   claim every i in 1..result.size { result[i - 1].zero <= result[i].zero }
 

@@ -2,7 +2,7 @@
 import unicode
 import ./damper { Spots }
 import ./head { Head }
-import ./overtones { Mode, Overtones }
+import ./overtones { Count, Mode, Overtones }
 import ./pitch
 
 pub data Report { head: Head, overtones: Overtones }
@@ -22,15 +22,29 @@ pub fn Report.damper_cells(self, mode: Mode) -> List<Text> {
   ]
 }
 
-// Lists the lowest `count` modes.
-pub fn Report.overtone_table(self, count: Size) -> Text {
-  var rows: List<List<Text>> = [["Mode", "Ratio", "Frequency", "Note"] + damper_headings]
-  for mode in @overtones.modes[..count] {
+fn Report.overtone_rows(self, count: Count) -> List<List<Text>> {
+  // The table has a row for each of the lowest modes, in order, with that mode's name and pitch.
+  claim if succeeds {
+    result.size == count and every i, row in result {
+      spec mode = @overtones.modes[i]
+      row.size >= 3 and row[0] == mode.name() and row[2] == frequency_text(@hertz(mode))
+    }
+  }
+
+  var rows = List<List<Text>>()
+  for mode in @overtones.lowest(count) {
     hertz = @hertz(mode)
     ratio = @overtones.ratio(mode).to_fixed(3)
     rows.push([mode.name(), ratio, frequency_text(hertz), pitch.note(hertz)] + @damper_cells(mode))
   }
 
+  rows
+}
+
+// Lists the lowest `count` modes.
+pub fn Report.overtone_table(self, count: Count) -> Text {
+  headings: List<List<Text>> = [["Mode", "Ratio", "Frequency", "Note"] + damper_headings]
+  rows = headings + @overtone_rows(count)
   "An ideal {@head.diameter} head whose lowest pitch is {frequency_text(@head.lowest)}:\n\n"
     + unicode.format_table(rows, [:left, :right, :right, :left, :right, :right, :right])
 }
