@@ -13,9 +13,52 @@ const crowded_ratio = 30.0
 
 // offsets[i] is how many cents the peak is above the ith mode.
 type Comparison { offsets: List<Int>, verdict: Verdict }
+  claim is_right(@verdict, @offsets)
+
+// How many cents the peak is above each mode, in the modes' order.
+spec fn are_offsets(results: Report, peak: Hertz, offsets: [Int]) -> Bool {
+  offsets.size == results.overtones.modes.size and every at, mode in results.overtones.modes {
+    offsets[at] == pitch.cents_above(peak, results.hertz(mode))
+  }
+}
+
+spec fn fits_nothing(offsets: [Int]) -> Bool {
+  every cents in offsets { cents.abs() > 50 }
+}
+
+// Whether this mode fits, and no other is nearly as close.
+spec fn fits_alone(offsets: [Int], chosen: Int) -> Bool {
+  0 <= chosen < offsets.size
+    and offsets[chosen].abs() <= 50
+    and every at, cents in offsets { at == chosen or cents.abs() > offsets[chosen].abs() + 25 }
+}
+
+// Whether this mode is the closest, or nearly as close.
+spec fn is_rival(offsets: [Int], at: Int) -> Bool {
+  0 <= at < offsets.size and every cents in offsets { offsets[at].abs() <= cents.abs() + 25 }
+}
+
+spec fn is_right(verdict: Verdict, offsets: [Int]) -> Bool {
+  match verdict {
+    :likely(chosen) => fits_alone(offsets, chosen)
+    :ambiguous(rivals) => not fits_nothing(offsets)
+      and rivals.size >= 2
+      and (every i in 1..rivals.size { rivals[i - 1] < rivals[i] })
+      and (every at in rivals { is_rival(offsets, at) })
+      and every at in 0..offsets.size {
+        if is_rival(offsets, at) { rivals.has(at) }
+      }
+    :no_fit(nearest) => fits_nothing(offsets)
+      and nearest < offsets.size
+      and every cents in offsets { offsets[nearest].abs() <= cents.abs() }
+  }
+}
 
 // Returns none if the peak is among overtones that are too crowded to name.
 fn compare(results: Report, peak: Hertz) -> Comparison? {
+  claim (result is none) == (peak > 30.0 * results.head.lowest)
+  claim if result is some(comparison) { are_offsets(results, peak, comparison.offsets) }
+
   if peak > crowded_ratio * results.head.lowest { return none }
   offsets = results.overtones.modes.map(mode => pitch.cents_above(peak, results.hertz(mode)))
   Comparison { verdict: matching.judge(offsets.map(cents => Size(cents.abs()))), offsets }
