@@ -16,10 +16,8 @@ type Comparison { offsets: List<Int>, verdict: Verdict }
   claim is_right(@verdict, @offsets)
 
 // How many cents the peak is above each mode, in the modes' order.
-spec fn are_offsets(results: Report, peak: Hertz, offsets: [Int]) -> Bool {
-  offsets.size == results.overtones.modes.size and every at, mode in results.overtones.modes {
-    offsets[at] == pitch.cents_above(peak, results.hertz(mode))
-  }
+spec fn offsets_of(results: Report, peak: Hertz) -> [Int] {
+  results.overtones.modes.map(mode => pitch.cents_above(peak, results.hertz(mode)))
 }
 
 spec fn fits_nothing(offsets: [Int]) -> Bool {
@@ -57,21 +55,38 @@ spec fn is_right(verdict: Verdict, offsets: [Int]) -> Bool {
 // Returns none if the peak is among overtones that are too crowded to name.
 fn compare(results: Report, peak: Hertz) -> Comparison? {
   claim (result is none) == (peak > 30.0 * results.head.lowest)
-  claim if result is some(comparison) { are_offsets(results, peak, comparison.offsets) }
+  claim if result is some(comparison) { comparison.offsets == offsets_of(results, peak) }
 
   if peak > crowded_ratio * results.head.lowest { return none }
   offsets = results.overtones.modes.map(mode => pitch.cents_above(peak, results.hertz(mode)))
   Comparison { verdict: matching.judge(offsets.map(cents => Size(cents.abs()))), offsets }
 }
 
-fn candidate_table(results: Report, offsets: [Int], candidates: [Size]) -> Text {
-  var rows: List<List<Text>> = [["Mode", "Frequency", "Peak is"] + report.damper_headings]
-  for at in candidates.sorted_by(each => offsets[each].abs()) {
+fn candidate_rows(results: Report, offsets: [Int], candidates: [Size]) -> List<List<Text>> {
+  // Each row has its own mode's name, pitch and distance from the peak.
+  claim if succeeds {
+    result.size == candidates.size and every i, at in candidates {
+      spec mode = results.overtones.modes[at]
+      result[i].size >= 3
+        and result[i][0] == mode.name()
+        and result[i][1] == frequency_text(results.hertz(mode))
+        and result[i][2] == cents_text(offsets[at])
+    }
+  }
+
+  var rows = List<List<Text>>()
+  for at in candidates {
     mode = results.overtones.modes[at]
     cells: List<Text> = [mode.name(), frequency_text(results.hertz(mode)), cents_text(offsets[at])]
     rows.push(cells + results.damper_cells(mode))
   }
 
+  rows
+}
+
+fn candidate_table(results: Report, offsets: [Int], candidates: [Size]) -> Text {
+  headings: List<List<Text>> = [["Mode", "Frequency", "Peak is"] + report.damper_headings]
+  rows = headings + candidate_rows(results, offsets, candidates.sorted_by(at => offsets[at].abs()))
   table = unicode.format_table(rows, [:left, :right, :right, :right, :right, :right])
   table.lines().map(line => "  {line}\n").join("")
 }
@@ -79,6 +94,10 @@ fn candidate_table(results: Report, offsets: [Int], candidates: [Size]) -> Text 
 fn cents_text(cents: Int) -> Text { "{pitch.signed(cents)} cents" }
 
 fn likely_text(results: Report, offsets: [Int], chosen: Size) -> Text {
+  claim if succeeds {
+    result.starts_with("likely {results.overtones.modes[chosen].name()}.")
+  }
+
   modes = results.overtones.modes
   var text = "likely {modes[chosen].name()}.\n" + candidate_table(results, offsets, [chosen])
   for at, cents in offsets {
@@ -91,12 +110,16 @@ fn likely_text(results: Report, offsets: [Int], chosen: Size) -> Text {
 }
 
 fn ambiguous_text(results: Report, offsets: [Int], rivals: [Size]) -> Text {
+  claim if succeeds { result.starts_with("AMBIGUOUS.") }
+
   "AMBIGUOUS. It fits {rivals.size} overtones about equally well.\n"
     + candidate_table(results, offsets, rivals)
 }
 
 // This gives no damper, since there's no reason to think that the nearest overtone is the ring.
 fn no_fit_text(results: Report, offsets: [Int], nearest: Size) -> Text {
+  claim result.starts_with("NO MATCH.")
+
   mode = results.overtones.modes[nearest]
   hint = if offsets[0] < 0 {
     "It's below the lowest pitch that you gave, so check that pitch."
@@ -109,14 +132,56 @@ fn no_fit_text(results: Report, offsets: [Int], nearest: Size) -> Text {
     + "{frequency_text(results.hertz(mode))}.\n  {hint}\n"
 }
 
+// Whether the text opens with the verdict that these offsets call for.
+spec fn gives_verdict(text: [u8], modes: [Mode], offsets: [Int]) -> Bool {
+  if fits_nothing(offsets) {
+    text.starts_with("NO MATCH.")
+  } else if any at in 0..offsets.size { fits_alone(offsets, at) } {
+    every at, mode in modes {
+      if fits_alone(offsets, at) { text.starts_with("likely {mode.name()}.") }
+    }
+  } else {
+    text.starts_with("AMBIGUOUS.")
+  }
+}
+
 fn verdict_text(results: Report, comparison: Comparison?) -> Text {
+  proved require if comparison is some(made) { made.offsets.size == results.overtones.modes.size }
+
+  claim if succeeds {
+    match comparison {
+      some(made) => gives_verdict(result, results.overtones.modes, made.offsets)
+      none => result.starts_with("AMBIGUOUS.")
+    }
+  }
+
+  // She's only sent to damp the modes that fit best, and none if her peak fits nothing.
+  claim before Report.damper_cells(_, mode) {
+    comparison is some(made) and not fits_nothing(made.offsets) and any at in 0..made.offsets.size {
+      is_rival(made.offsets, at) and identical(mode, results.overtones.modes[at])
+    }
+  }
+
+  // The table has each mode that the verdict names, once.
+  claim before candidate_rows(_, offsets, listed) {
+    comparison is some(made) and offsets == made.offsets and match made.verdict {
+      :likely(chosen) => is_permutation(listed, [chosen])
+      :ambiguous(rivals) => is_permutation(listed, rivals)
+      :no_fit(_) => false
+    }
+  }
+
   some(Comparison { offsets, verdict }) = comparison
     else return "AMBIGUOUS. It's over {crowded_ratio} times the lowest pitch.\n"
       + "  Overtones are so crowded there that several fit any peak equally well.\n"
 
   match verdict {
     :likely(chosen) => likely_text(results, offsets, chosen)
-    :ambiguous(rivals) => ambiguous_text(results, offsets, rivals)
+    :ambiguous(rivals) => {
+      prove is_rival(offsets, rivals[0]) and is_rival(offsets, rivals[1]) and rivals[0] < rivals[1]
+      prove every at in 0..offsets.size { not fits_alone(offsets, at) }
+      ambiguous_text(results, offsets, rivals)
+    }
     :no_fit(nearest) => no_fit_text(results, offsets, nearest)
   }
 }
@@ -132,12 +197,35 @@ fn shared_match_text(mode: Mode, peaks: [F64]) -> Text {
   "CAUTION: {listed} match the same overtone, {mode.name()}.\n  {reason}\n"
 }
 
+fn heading(peak: Hertz) -> Text { "Peak at {peak} Hz ({pitch.note(peak)}): " }
+
+// Whether the paragraph names this peak, and goes on to its verdict.
+spec fn is_about(paragraph: [u8], results: Report, peak: Hertz) -> Bool {
+  if not paragraph.starts_with(heading(peak)) { return false }
+  rest = paragraph[heading(peak).size..]
+  if peak > 30.0 * results.head.lowest { return rest.starts_with("AMBIGUOUS.") }
+  gives_verdict(rest, results.overtones.modes, offsets_of(results, peak))
+}
+
+fn peak_text(results: Report, peak: Hertz, comparison: Comparison?) -> Text {
+  proved require (comparison is none) == (peak > 30.0 * results.head.lowest)
+  proved require if comparison is some(made) { made.offsets == offsets_of(results, peak) }
+
+  claim if succeeds { is_about(result, results, peak) }
+
+  heading(peak) + verdict_text(results, comparison)
+}
+
 // Returns a paragraph for each peak, in the order given, and then any warnings.
 pub fn paragraphs(results: Report, peaks: [Hertz]) -> List<Text> {
+  claim if succeeds {
+    result.size >= peaks.size and every i, peak in peaks { is_about(result[i], results, peak) }
+  }
+
   var texts = List<Text>(), peaks_by_mode = Map<Size, List<F64>>()
   for peak in peaks {
     comparison = compare(results, peak)
-    texts.push("Peak at {peak} Hz ({pitch.note(peak)}): {verdict_text(results, comparison)}")
+    texts.push(peak_text(results, peak, comparison))
     if comparison?.verdict is some(:likely(chosen)) {
       peaks_by_mode.get_or_insert(chosen, []).push_unique(peak)
     }
