@@ -27,7 +27,38 @@ fn crest_before(order: Order, row: [F64], index: Int) -> F64 {
   roots.narrow(from, row[index], x => slope(order, x)) else fail NoCrest { order }
 }
 
+// How far from a crest the mode still moves nearly as much, as a fraction of the radius. It's about
+// a sixth of the way from one still circle to the next.
+pub fn leeway(mode: Mode) -> F64 { 0.5 / mode.zero }
+
+// Whether the stretch between these fractions of the radius is on the head, and has room to spare
+// from wherever the mode is still: the rim, its circles, and the center if its lines cross there.
+pub spec fn is_clear(zeros: Zeros, mode: Mode, from: F64, to: F64) -> Bool {
+  room = 0.5 / mode.zero
+  to < 1.0 - room
+    and (mode.diameters == 0 or room < from)
+    and 0 <= mode.diameters < zeros.rows.size
+    and every zero in zeros.rows[mode.diameters] {
+      to < zero / mode.zero - room or zero / mode.zero + room < from
+    }
+}
+
+// A true crest is nearly three leeways from anywhere that's still, and this asks for two.
+fn has_room(mode: Mode, row: [F64], spot: F64) -> Bool {
+  room = leeway(mode)
+  spot + room < 1.0 - room and (mode.diameters == 0 or room < spot - room) and row.all(zero => {
+    circle = zero / mode.zero
+    spot + room < circle - room or circle + room < spot - room
+  })
+}
+
 pub fn Spots.find(zeros: Zeros, mode: Mode) -> Spots {
+  claim if succeeds {
+    every spot in [result.strongest, result.outermost] {
+      is_clear(zeros, mode, spot - leeway(mode), spot + leeway(mode))
+    }
+  }
+
   order = mode.diameters
   row = zeros.rows[order]
   strongest = crest_before(order, row, 0) / mode.zero
@@ -38,6 +69,10 @@ pub fn Spots.find(zeros: Zeros, mode: Mode) -> Spots {
   }
 
   if not (0.0 <= strongest <= outermost < 1.0) { fail NoCrest { order } }
+  if not has_room(mode, row, strongest) or not has_room(mode, row, outermost) {
+    fail NoCrest { order }
+  }
+
   Spots { strongest, outermost }
 }
 

@@ -38,15 +38,24 @@ test "no mode moves more anywhere else, and no spot is on a still circle" {
   }
 }
 
-type Flat {}
+type Flat { value: F64 }
 
 Flat is Libm {
-  fn jn(self, _order: Order, _x: F64) -> F64 { 0.1 }
+  fn jn(self, _order: Order, _x: F64) -> F64 { @value }
 }
 
 test "a library that shows no crest gives an error" {
   table = Overtones.find()
-  with Libm = Flat {} {
+  with Libm = Flat { value: 0.1 } {
     expect Spots.find(table.zeros, table.modes[3]) fails NoCrest { order: 0 }
+  }
+}
+
+// Its slope is 0 everywhere, so bisection ends a hair's breadth from a still circle.
+test "a library that gives only zeros doesn't put a damper on the rim" {
+  table = Overtones.find()
+  mode = table.modes[each(1, 3, 5)]
+  with Libm = Flat { value: 0.0 } {
+    expect Spots.find(table.zeros, mode) fails NoCrest { order: mode.diameters }
   }
 }
