@@ -5,32 +5,62 @@ pub type Hertz = F64
   where 1e-300 <= it <= 1e300,
     "must be a number of hertz above 0 (at least 1e-300, and at most 1e300)"
 
-// Lengths are printed to a millimeter or better.
+// Lengths are printed to a millimeter or better, with at least this many decimal places.
 pub table Unit | symbol: Str | places: Int {
   inches       | "in"        | 2
   centimeters  | "cm"        | 1
   millimeters  | "mm"        | 0
 }
 
-pub type Diameter { length: F64, unit: Unit }
+// The lower limit leaves a float enough digits to tell the spots on the head apart.
+type Length = F64 where 1e-308 <= it <= F64.max_value()
+
+pub type Diameter { length: Length, unit: Unit }
 
 Diameter is Shown {
   fn text(self) -> Text { "{@length} {@unit.symbol}" }
 }
 
 pub Diameter is FromText {
-  misfit = "must be a length above 0 with its unit, such as 14in, 35.5cm or 355mm"
+  misfit = "must be a length above 0 (at least 1e-308) with its unit, such as 14in, 35.5cm or 355mm"
 
   fn read(text: Str) -> Diameter? {
     unit = try Unit.all.first_where(each => text.ends_with(each.symbol))
     length = try text.trim_suffix(unit.symbol).trim().to_float()
-    if length.is_finite() and length > 0.0 { Diameter { length, unit } } else { none }
+    Diameter { length: try Length.of(length), unit }
   }
 }
 
-// The distance from the center to a point that's this fraction of the way to the rim.
-pub fn Diameter.distance_text(self, fraction: F64) -> Text {
-  "{(fraction * @length / 2.0).to_fixed(@unit.places)} {@unit.symbol}"
+// Reads a printed distance from the center, and returns what fraction of the way to the rim it is.
+pub fn Diameter.fraction_at(self, text: Str) -> F64? {
+  (number, some(symbol)) = text.cut(' ') else return none
+  if symbol != @unit.symbol { return none }
+  distance = try number.to_float()
+  distance / (@length / 2.0)
+}
+
+fn Diameter.reads_as(self, text: Str, fraction: F64, leeway: F64) -> Bool {
+  @fraction_at(text) is some(shown) and fraction - leeway <= shown <= fraction + leeway
+}
+
+// Past this many more decimal places than its unit has, a distance is printed with all its digits.
+const most_extra_places = 6
+
+// The distance from the center to a point that's this fraction of the way to the rim. It has more
+// decimal places than its unit does if rounding would move it by more than the leeway, which is
+// also a fraction of the radius.
+pub fn Diameter.distance_text(self, fraction: F64, leeway: F64) -> Text {
+  claim @fraction_at(result) is some(shown) and fraction - leeway <= shown <= fraction + leeway
+
+  distance = fraction * @length / 2.0
+  for places in @unit.places..=@unit.places + most_extra_places {
+    rounded = "{distance.to_fixed(places)} {@unit.symbol}"
+    if @reads_as(rounded, fraction, leeway) { return rounded }
+  }
+
+  exact = "{distance} {@unit.symbol}"
+  if not @reads_as(exact, fraction, leeway) { panic("the leeway is finer than a float") }
+  exact
 }
 
 pub data Head { diameter: Diameter, lowest: Hertz }
@@ -38,5 +68,29 @@ pub data Head { diameter: Diameter, lowest: Hertz }
 test "a diameter is a positive length with a unit" {
   expect Diameter.read("14in") == Diameter { length: 14.0, unit: :inches }
   expect Diameter.read("35.5 cm") == Diameter { length: 35.5, unit: :centimeters }
-  expect Diameter.read(each("14", "in", "0mm", "-3cm", "infin", "nanmm", "1e999in", "2ft")) is none
+  expect Diameter.read(
+    each("14", "in", "0mm", "5e-324mm", "-3cm", "infin", "nanmm", "1e999in", "2ft")
+  ) is none
+}
+
+test "a distance only gets more decimal places when it needs them" {
+  for (diameter, expected) in [
+    ("14in", "6.87 in"),
+    ("35.5cm", "17.4 cm"),
+    ("355mm", "174 mm"),
+    ("4cm", "1.96 cm"),
+    ("40mm", "19.6 mm"),
+    ("0.1mm", "0.049 mm"),
+    ("2e-20mm", "9.81e-21 mm"),
+  ] {
+    expect Diameter.read(diameter)?.distance_text(0.981, 0.005) == expected
+  }
+}
+
+// No mode's leeway is under 0.5 / 77.
+test "every head's distances can be printed" (diameter: Diameter, thousandths: u16) {
+  fraction = F64(thousandths % 1000) / 1000.0
+  text = diameter.distance_text(fraction, 0.006)
+  distance = text.trim_suffix(" {diameter.unit.symbol}").to_float() else panic("it's a number")
+  expect (distance / diameter.length - fraction / 2.0).abs() <= 0.003_001
 }

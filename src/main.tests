@@ -46,11 +46,25 @@ test "each peak gets a verdict, in the order given" with scenarios {
   })
 }
 
+test "a damper is given in the diameter's unit, and isn't rounded onto the rim" with scenarios {
+  with_tool(() => {
+    for (arguments, row) in [
+      ("-d 355mm -l 110 -n 6", "(1,2) 2.917 320.9 Hz E4 -46 47 mm 135 mm 90°"),
+      ("-d 4cm -l 110 -n 1 2901", "(5,18) 2901.0 Hz +0 cents 0.2 cm 1.95 cm 18°"),
+      ("-d 1mm -l 110 -n 2", "(1,1) 1.593 175.3 Hz F3 +6 0.2 mm - 90°"),
+    ] {
+      lines = run_command(arguments).stdout.lines().map(line => line.words().list().join(" "))
+      expect lines.has(row)
+    }
+  })
+}
+
 test "a measurement that makes no sense is refused" with scenarios {
   with_tool(() => {
     for (arguments, complaint) in [
       ("-d 14 -l 110", "with its unit"),
       ("-d 0cm -l 110", "above 0"),
+      ("-d 5e-324cm -l 110", "at least"),
       ("-d 14in -l 0", "above 0"),
       ("-d 14in -l -110", "above 0"),
       ("-d 14in -l 1e308", "at most"),

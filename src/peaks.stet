@@ -63,14 +63,15 @@ fn compare(results: Report, peak: Hertz) -> Comparison? {
 }
 
 fn candidate_rows(results: Report, offsets: [Int], candidates: [Size]) -> List<List<Text>> {
-  // Each row has its own mode's name, pitch and distance from the peak.
+  // Each row has its own mode's name, pitch, distance from the peak and dampers.
   claim if succeeds {
     result.size == candidates.size and every i, at in candidates {
       spec mode = results.overtones.modes[at]
-      result[i].size >= 3
+      result[i].size == 6
         and result[i][0] == mode.name()
         and result[i][1] == frequency_text(results.hertz(mode))
         and result[i][2] == cents_text(offsets[at])
+        and report.are_good_dampers(results, mode, result[i][3..])
     }
   }
 

@@ -13,21 +13,47 @@ pub fn frequency_text(hertz: F64) -> Text { "{hertz.to_fixed(1)} Hz" }
 
 pub const damper_headings: List<Text> = ["Damper", "Or at", "Pair"]
 
+// Whether the distance, as it's printed, is on the head and away from wherever the mode is still.
+spec fn is_good_spot(results: Report, mode: Mode, cell: Str) -> Bool {
+  results.head.diameter.fraction_at(cell) is some(shown)
+    and damper.is_clear(results.overtones.zeros, mode, shown, shown)
+}
+
+// Whether these cells, under damper_headings, only send her to where the mode moves.
+pub spec fn are_good_dampers(results: Report, mode: Mode, cells: [Text]) -> Bool {
+  cells.size == 3
+    and (if mode.diameters == 0 {
+      cells[0] == "center"
+    } else {
+      is_good_spot(results, mode, cells[0])
+    })
+    and (if mode.circles == 1 { cells[1] == "-" } else { is_good_spot(results, mode, cells[1]) })
+}
+
+fn Report.spot_text(self, mode: Mode, spot: F64) -> Text {
+  @head.diameter.distance_text(spot, damper.leeway(mode))
+}
+
 pub fn Report.damper_cells(self, mode: Mode) -> List<Text> {
+  claim if succeeds { are_good_dampers(self, mode, result) }
+
   spots = Spots.find(@overtones.zeros, mode)
   [
-    if mode.diameters == 0 { "center" } else { @head.diameter.distance_text(spots.strongest) },
-    if mode.circles == 1 { "-" } else { @head.diameter.distance_text(spots.outermost) },
+    if mode.diameters == 0 { "center" } else { @spot_text(mode, spots.strongest) },
+    if mode.circles == 1 { "-" } else { @spot_text(mode, spots.outermost) },
     if damper.second_damper_degrees(mode) is some(angle) { "{angle.round_to(1)}°" } else { "-" },
   ]
 }
 
 fn Report.overtone_rows(self, count: Count) -> List<List<Text>> {
-  // The table has a row for each of the lowest modes, in order, with that mode's name and pitch.
+  // The table has a row for each of the lowest modes, in order, with its name, pitch and dampers.
   claim if succeeds {
     result.size == count and every i, row in result {
       spec mode = @overtones.modes[i]
-      row.size >= 3 and row[0] == mode.name() and row[2] == frequency_text(@hertz(mode))
+      row.size == 7
+        and row[0] == mode.name()
+        and row[2] == frequency_text(@hertz(mode))
+        and are_good_dampers(self, mode, row[4..])
     }
   }
 
