@@ -20,6 +20,13 @@ pub fn value(order: Order, x: F64) -> F64 {
   claim if succeeds { result.is_finite() and -1.0 <= result <= 1.0 }
   claim if succeeds and order > 0 { -0.7072 <= result <= 0.7072 }
 
+  // A value that's out of range is refused, and never patched up.
+  claim if succeeds {
+    any Libm.jn(asked, at) returned given {
+      asked == order and identical(at, x) and identical(given, result)
+    }
+  }
+
   answer = Libm.jn(order, x)
   if not answer.is_finite() or answer.abs() > bound(order) {
     fail BadValue { order, x, value: answer }

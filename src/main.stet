@@ -41,6 +41,12 @@ fn report_text(options: Options) -> Text {
 }
 
 fn main() -> u8 {
+  // Once a value has been refused, or a search has given up, she gets an error and no report.
+  claim before io.write_stdout(_) { bessel.value never failed }
+  claim before io.write_stdout(_) { zeros.find_row never failed }
+  claim if report_text failed _ { result == 1 and io.write_stdout never called }
+  claim if io.write_stdout failed _ { result == 3 }
+
   options = cli.read<Options>("drumhead") catch e { return cli.report(e) }
   text = report_text(options) catch e {
     problem = match e {

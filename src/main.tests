@@ -2,6 +2,7 @@
 import system { FakeEnv, FakeLog, FakeStdout }
 import server/scenarios { CommandResult, run_command }
 import ./bessel { Libm }
+import ./fakes { Shifted }
 
 fn with_tool(scene: fn()) { scenarios.run(main, autostart: false, scene) }
 
@@ -95,4 +96,40 @@ test "a broken library gives an error and no report"
   Env.arguments = ["-d", "14in", "-l", "110"]
   with Libm = Stuck { value } { expect main() == 1 }
   expect Stdout.out == "" and Log.lines.any(line => line.contains(complaint))
+}
+
+// The library, until the search for zeros has reached its last order. Then it only gives 0.
+type StuckLater { is_search_over: Bool = false }
+
+StuckLater is Libm {
+  fn jn(edit self, order: bessel.Order, x: F64) -> F64 {
+    if order == 70 { @is_search_over = true }
+    if @is_search_over and order < 70 { 0.0 } else { Libm.jn(order, x) }
+  }
+}
+
+test "a missing crest gives an error and no report, even if it's only a peak's"
+    with Env = FakeEnv.new(), Log = FakeLog.new(), Stdout, Console = FakeStdout.new() {
+  Env.arguments = ["-d", "14in", "-l", "110", "-n", each("1", "12"), "176"]
+  with Libm = StuckLater {} { expect main() == 1 }
+  expect Stdout.out == ""
+  expect Log.lines
+    == ["drumhead: the C library can't be trusted: order 1 has no crest between two of its zeros"]
+}
+
+test "too few overtones give an error and no report"
+    with Env = FakeEnv.new(), Log = FakeLog.new(), Stdout, Console = FakeStdout.new() {
+  Env.arguments = ["-d", "14in", "-l", "110", "-n", "734"]
+  with Libm = Shifted {} { expect main() == 1 }
+  expect Stdout.out == ""
+  expect Log.lines
+    == ["drumhead: the C library can't be trusted: it gave 730 modes, which is the wrong number"]
+}
+
+test "output that's lost gives exit code 3"
+    with Env = FakeEnv.new(), Log = FakeLog.new(), Stdout, Console = FakeStdout.new() {
+  Env.arguments = ["-d", "14in", "-l", "110"]
+  Stdout.write_unbuffered.answer_next(each(:failed(:full), :torn(10)))
+  expect main() == 3
+  expect Log.lines.any(line => line.starts_with("drumhead: the output is incomplete: "))
 }

@@ -1,4 +1,5 @@
-import ./bessel { Libm, Order }
+import ./bessel { Libm }
+import ./fakes { Shifted }
 
 // The ratios are from Fletcher and Rossing, The Physics of Musical Instruments.
 test "the first twelve modes are the textbook's" {
@@ -15,15 +16,6 @@ test "the list rises all the way, and covers five octaves" {
   expect modes.size == 734  // This many of the zeros in test/reference/zeros.txt are under 77.
   for i in 1..modes.size { expect modes[i - 1].zero < modes[i].zero }
   expect highest_ratio * modes[0].zero < overtones.zeros.limit
-}
-
-// The library, with the zeros of every order above 0 moved a little further out.
-type Shifted {}
-
-Shifted is Libm {
-  fn jn(self, order: Order, x: F64) -> F64 {
-    Libm.jn(order, if order == 0 { x } else { x - 0.25 })
-  }
 }
 
 test "zeros that interlace, but leave some overtones out of range, give an error" {

@@ -1,5 +1,6 @@
 // Words one head's overtones for the maker.
 import unicode
+import ./bessel
 import ./damper { Spots }
 import ./head { Head }
 import ./overtones { Count, Mode, Overtones }
@@ -36,6 +37,7 @@ fn Report.spot_text(self, mode: Mode, spot: F64) -> Text {
 
 pub fn Report.damper_cells(self, mode: Mode) -> List<Text> {
   claim if succeeds { are_good_dampers(self, mode, result) }
+  claim if succeeds { bessel.value never failed }
 
   spots = Spots.find(@overtones.zeros, mode)
   [

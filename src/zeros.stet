@@ -44,6 +44,8 @@ fn interlaces(below: [F64], row: [F64]) -> Bool {
 // Brackets each change of sign and narrows it, until a zero is past the limit. Returns none if a
 // bracket held no root, or if the sign stopped changing.
 fn scan(order: Order, limit: F64, step: F64) -> List<F64>? {
+  claim if succeeds { bessel.value never failed }
+
   // A Bessel function has no positive zero before x reaches its order.
   var row = List<F64>(), low = F64(order), was_negative = bessel.value(order, low) < 0.0
 
@@ -83,6 +85,7 @@ fn find_row(order: Order, limit: F64, fits: fn([F64]) -> Bool) -> List<F64> {
 // Finds every zero of every order, up to the limit.
 pub fn Zeros.find(limit: F64) -> Zeros {
   claim if succeeds { identical(result.limit, limit) }
+  claim if succeeds { bessel.value never failed }
 
   var rows: List<List<F64>> = [find_row(0, limit, row => fits_order_zero(row))]
 

@@ -36,5 +36,8 @@ test "$(grep -c '^([0-9]*,[0-9]*) .* Hz' out)" = 734
 expect_exit 2 "$PROGRAM" --diameter 14 --lowest 110
 expect_text err 'with its unit'
 
+expect_exit 3 sh -c '"$PROGRAM" --diameter 14in --lowest 110 > /dev/full'
+expect_text err 'the output is incomplete'
+
 expect_exit 0 "$PROGRAM" --help
 expect_text out usage
