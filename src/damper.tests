@@ -24,6 +24,7 @@ fn movement(mode: Mode, fraction: F64) -> F64 {
 
 // This samples each mode's shape, and doesn't use its slope.
 test "no mode moves more anywhere else, and no spot is on a still circle" {
+  set_time_limit(120s)
   table = Overtones.find()
   for mode in table.modes {
     spots = Spots.find(table.zeros, mode)

@@ -34,6 +34,8 @@ fn model_candidates(modes: [(Text, F64)], peak: F64) -> List<Text> {
   names.sorted()
 }
 
+fn model_cents(cents: F64) -> Text { "{if cents < 0.0 { "-" } else { "+" }}{cents.abs()} cents" }
+
 test "the printed verdicts agree with a plain model, from below the lowest pitch to 30 times it" {
   set_time_limit(120s)
   results = head_at(100.0)
@@ -48,6 +50,35 @@ test "the printed verdicts agree with a plain model, from below the lowest pitch
     expect text.contains("NO MATCH") == (expected.size == 0)
     expect text.contains("likely") == (expected.size == 1)
     expect text.contains("AMBIGUOUS") == (expected.size > 1)
+  }
+}
+
+// There's a peak at every cent around (0,1), and from (2,2) to (5,1), so each limit is met from
+// both sides.
+test "the nearest mode, the lesser fits and their distances agree with the model" {
+  set_time_limit(120s)
+  results = head_at(100.0)
+  modes = model_modes().filter(((_, hertz)) => hertz < 500.0)
+  for step in List.filled_by(121, i => i - 60) + List.filled_by(190, i => i + 2110) {
+    peak = 100.0 * (F64(step) / 1200.0).exp2()
+    [text] = paragraphs(results, [peak]) else panic("one peak has one paragraph")
+    by_distance = modes
+      .map(((name, hertz)) => ((1200.0 * (peak / hertz).log2()).round(), name))
+      .sorted_by(((cents, _)) => cents.abs())
+    (best, nearest) = by_distance[0]
+    if best.abs() > 50.0 {
+      expect text.contains("It's {model_cents(best)} from the nearest, {nearest} at ")
+      expect text.contains("check that pitch") == (step < 0)
+    } else if by_distance[1].0.abs() > best.abs() + 25.0 {
+      expect text.contains("likely {nearest}.") and text.contains(" {model_cents(best)} ")
+      lesser = by_distance[1..].filter(((cents, _)) => cents.abs() <= 50.0)
+      expect text.count("It also fits") == lesser.size
+      for (cents, name) in lesser {
+        expect text.contains("It also fits {name}, but less well, at {model_cents(cents)}.")
+      }
+    } else {
+      expect text.contains("AMBIGUOUS")
+    }
   }
 }
 
