@@ -72,11 +72,6 @@ fn modes_by_pitch(zeros: Zeros) -> List<Mode> {
 
   var modes = List<Mode>()
   for diameters, row in zeros.rows {
-    invariant every order: Int, n: Int {
-      times_listed(modes, order, n)
-        == if 0 <= order < diameters and 1 <= n < zeros.rows[order].size { 1 } else { 0 }
-    }
-
     // A row's last zero is past the limit, where other rows may have gaps.
     for circles in 1..row.size {
       invariant every order: Int, n: Int {

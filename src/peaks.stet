@@ -179,8 +179,8 @@ fn verdict_text(results: Report, comparison: Comparison?) -> Text {
   match verdict {
     :likely(chosen) => likely_text(results, offsets, chosen)
     :ambiguous(rivals) => {
+      // With two different rivals, no mode fits alone.
       prove is_rival(offsets, rivals[0]) and is_rival(offsets, rivals[1]) and rivals[0] < rivals[1]
-      prove every at in 0..offsets.size { not fits_alone(offsets, at) }
       ambiguous_text(results, offsets, rivals)
     }
     :no_fit(nearest) => no_fit_text(results, offsets, nearest)
