@@ -15,7 +15,7 @@
 4. If my peak fits two overtones about equally well, I'm told so, and neither is called likely.
 5. If my peak fits no overtone, I'm told so, and I'm not sent to damp the nearest one.
 6. A suggested damper is on the head, where that overtone moves, and never on one of its still
-   circles.
+   circles. That goes for the distance as it's printed.
 
 ## Other rules that a user would notice
 - Distances are rounded to whole cents before a peak is judged, so verdicts agree with what's printed.
@@ -28,4 +28,9 @@
 - A mode and its turned twin have one pitch, so they're one overtone.
 - `--count` goes up to 734, which covers five octaves.
 - The diameter needs its unit, and dampers are given in that unit. It doesn't affect the pitches.
+- A diameter under 1e-308 of its unit is refused.
+- A damper is given to 0.01 in, 0.1 cm or 1 mm. On a small head it gets more decimal places, if
+  rounding would move it by over about a sixth of the space between its mode's still circles.
+- If the library's zeros don't come to 734 overtones, or it puts a crest next to a still circle,
+  there's an error and no report.
 - Notes are in equal temperament with A4 at 440 Hz, and are spelled with sharps.

@@ -28,7 +28,8 @@ further away. The report ends by explaining its columns. Air and the shell can s
 pitches by over a semitone, so **test a match with tape or a fingertip before you cut anything.**
 
 It exits with 0 after a report, whatever the verdicts, 1 if the C library's values can't be trusted,
-2 for a wrong argument, and 3 if the output was lost.
+2 for a wrong argument, and 3 if the report couldn't be written. If the C library crashes, it says
+that the library's process ended, prints no report, and exits with 101.
 
 ## How it works
 Mode (m,n)'s frequency is proportional to the nth zero of the Bessel function of order m. The values
@@ -38,22 +39,41 @@ order is searched again on a finer grid, for up to three searches in all.
 
 ## How sure it is
 **Proved**
-- Given the table of zeros, each one in range becomes exactly one overtone, none is made up, and
-  they're in order of pitch.
-- Given a peak's distance from each overtone, "no match" is the verdict exactly when none is within
-  50 cents. "Likely" is only the verdict when one is, and every other is over 25 cents further away.
-  "Ambiguous" names at least two overtones, and exactly those within 25 cents of the best fit.
+- Each zero in range that the search found becomes exactly one overtone, none is made up, and they're
+  in order of pitch. That holds of the list that the report reads. The table's rows are the first
+  `--count` of them, each with its own name and frequency.
+- A peak is compared with every overtone, and its paragraph opens with its own verdict. Up to 30
+  times the lowest pitch, that's NO MATCH exactly when no overtone is within 50 cents, and "likely",
+  with that overtone's name, exactly when one is and every other is over 25 cents further away.
+  Anything else is AMBIGUOUS.
+- The rows under a verdict are for exactly the overtones within 25 cents of the best fit, each with
+  its own name, frequency and distance. No damper is worked out for a peak that fits nothing.
+- A narrowed root is inside its bracket, and an order is only given up on after three searches.
+- Once a value from `jn` is refused or an order is given up on, no report is printed.
+
+The proofs stop at the cells of a table and the opening words of a paragraph. They take as given the
+code that names a mode, works out a frequency or a distance in cents, and reads back a printed
+length. They don't say that a run gives a report.
 
 **Checked on every run,** with a proof that the check can't be skipped
 - Each value that's used from `jn` is finite and in range.
 - The zeros of neighboring orders interlace, each order's zeros go past the end of the range, and
   order 0's lie where theory puts them.
-- A damper's spot is inside the rim.
+- There are exactly 734 overtones, so there are enough for any `--count`.
+- A damper's distance, as it's printed, is inside the rim. It's clear of the rim, of its mode's still
+  circles and of a still center, by about a sixth of the space between two circles.
+
+A library whose values are wrong but plausible could pass these checks.
 
 **Only tested**
-- That the zeros are the true ones. All 734 that the program uses are compared with mpmath's.
-- That a rejected root is searched for again, by using a library that gives wrong signs.
-- That each damper is on a crest of its mode, for all 734 modes.
-- That every peak over 30 times the lowest pitch really is ambiguous.
-- Reading the arguments, working out frequencies, notes and distances, and wording the report. The
-  printed verdicts are compared with a plain model's.
+- That the zeros are the true ones. All 734 are compared with mpmath's, as are the names, frequencies
+  and notes that are printed for them.
+- That searching again mends a rejected root, by using a library that gives wrong signs.
+- That each damper is on a crest of its mode, for all 734 modes. Their printed distances are compared
+  with mpmath's still circles, on heads of many sizes in each unit.
+- That every peak over 30 times the lowest pitch really is ambiguous, and that a peak under that has
+  no rival past the end of the list.
+- Reading the arguments, working out distances in cents, laying out the tables, and the rest of the
+  wording: the nearest overtone of a NO MATCH, "also fits" and the cautions. The printed verdicts and
+  distances are compared with a plain model's.
+- Each exit code, and the messages about the library. One test builds C code that really crashes.
