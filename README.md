@@ -42,8 +42,8 @@ order is searched again on a finer grid, for up to three searches in all.
 - Each zero in range that the search found becomes exactly one overtone, none is made up, and they're
   in order of pitch. That holds of the list that the report reads. The table's rows are the first
   `--count` of them, each with its own name and frequency.
-- A peak is compared with every overtone, and its paragraph opens with its own verdict. Up to 30
-  times the lowest pitch, that's NO MATCH exactly when no overtone is within 50 cents, and "likely",
+- Each peak's paragraph opens with its own verdict. Up to 30 times the lowest pitch, the peak is
+  compared with every overtone. It's NO MATCH exactly when none is within 50 cents, and "likely",
   with that overtone's name, exactly when one is and every other is over 25 cents further away.
   Anything else is AMBIGUOUS.
 - The rows under a verdict are for exactly the overtones within 25 cents of the best fit, each with
@@ -51,9 +51,10 @@ order is searched again on a finer grid, for up to three searches in all.
 - A narrowed root is inside its bracket, and an order is only given up on after three searches.
 - Once a value from `jn` is refused or an order is given up on, no report is printed.
 
-The proofs stop at the cells of a table and the opening words of a paragraph. They take as given the
-code that names a mode, works out a frequency or a distance in cents, and reads back a printed
-length. They don't say that a run gives a report.
+The proofs stop at the cells of a table and the opening words of a paragraph, so putting those
+together into the report is only tested. They take as given the code that names a mode, works out a
+frequency or a distance in cents, and reads back a printed length. They don't say that a run gives a
+report.
 
 **Checked on every run,** with a proof that the check can't be skipped
 - Each value that's used from `jn` is finite and in range.
