@@ -111,3 +111,23 @@ test "wherever the signs go wrong, the zeros are right or there are none" (
     expect_same_rows(found, expected.rows)
   }
 }
+
+// The library, with each order's values moved along x by its own shift during the first scan of
+// that order, and true after that.
+type ShiftedAtFirst { shifts: List<F64>, scans: Map<Int, Int> = Map() }
+
+ShiftedAtFirst is Libm {
+  fn jn(edit self, order: Order, x: F64) -> F64 {
+    if x == F64(order) { @scans.increment(order) }
+    shift = if @scans.get(order) == 1 { @shifts.get(order) else 0.0 } else { 0.0 }
+    Libm.jn(order, (x - shift).abs())
+  }
+}
+
+// Order 1's false zeros interlace with order 0's, and only break the pattern with order 2's.
+test "a root that breaks the pattern with the order above is searched for again" {
+  expected = Zeros.find(12.0)
+  with Libm = ShiftedAtFirst { shifts: [0.0, 1.5] } {
+    expect_same_rows(Zeros.find(12.0), expected.rows)
+  }
+}
