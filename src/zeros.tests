@@ -131,3 +131,20 @@ test "a root that breaks the pattern with the order above is searched for again"
     expect_same_rows(Zeros.find(12.0), expected.rows)
   }
 }
+
+type ShiftTenths = Int where -15 <= it <= 15
+
+// A shift that's too small to break the pattern can't be seen, so its zeros may be kept.
+test "whichever orders the first scans get wrong, searching again mends the pattern" (
+  tenths: [ShiftTenths; 9],
+) {
+  set_time_limit(120s)
+  truth = Zeros.find(16.0)
+  shifts = tenths.map(each => F64(each) / 10.0)
+  with Libm = ShiftedAtFirst { shifts } {
+    for order, row in Zeros.find(12.0).rows {
+      shift = if Libm.scans.get(order) == 1 { shifts.get(order) else 0.0 } else { 0.0 }
+      for i, zero in row { expect (zero - shift - truth.rows[order][i]).abs() <= 1e-8 }
+    }
+  }
+}
