@@ -35,7 +35,9 @@ that the library's process ended, prints no report, and exits with 101.
 Mode (m,n)'s frequency is proportional to the nth zero of the Bessel function of order m. The values
 come from `jn`, in a sandbox with no network and none of your files. Each order is scanned for changes
 of sign, and each is narrowed by bisection. If a root doesn't interlace with the order below, that
-order is searched again on a finer grid, for up to three searches in all.
+order is searched again on a finer grid, for up to three searches in all. If it still doesn't fit, the
+false root may be in a lower order, so the search starts over from order 0. It only gives up when
+starting over gets no further.
 
 ## How sure it is
 **Proved**
@@ -48,8 +50,9 @@ order is searched again on a finer grid, for up to three searches in all.
   Anything else is AMBIGUOUS.
 - The rows under a verdict are for exactly the overtones within 25 cents of the best fit, each with
   its own name, frequency and distance. No damper is worked out for a peak that fits nothing.
-- A narrowed root is inside its bracket, and an order is only given up on after three searches.
-- Once a value from `jn` is refused or an order is given up on, no report is printed.
+- A narrowed root is inside its bracket. An order is only given up on after three searches, and the
+  whole search only after it has started over.
+- Once a value from `jn` is refused or the whole search has given up, no report is printed.
 
 The proofs stop at the cells of a table and the opening words of a paragraph, so putting those
 together into the report is only tested. They take as given the code that names a mode, works out a
@@ -69,7 +72,8 @@ A library whose values are wrong but plausible could pass these checks.
 **Only tested**
 - That the zeros are the true ones. All 734 are compared with mpmath's, as are the names, frequencies
   and notes that are printed for them.
-- That searching again mends a rejected root, by using a library that gives wrong signs.
+- That searching again mends a rejected root, in whichever order it is, by using libraries that give
+  wrong signs or shifted values.
 - That each damper is on a crest of its mode, for all 734 modes. Their printed distances are compared
   with mpmath's still circles, on heads of many sizes in each unit.
 - That every peak over 30 times the lowest pitch really is ambiguous, and that a peak under that has

@@ -41,9 +41,9 @@ fn report_text(options: Options) -> Text {
 }
 
 fn main() -> u8 {
-  // Once a value has been refused, or a search has given up, she gets an error and no report.
+  // Once a value has been refused, or the search has given up, she gets an error and no report.
   claim before io.write_stdout(_) { bessel.value never failed }
-  claim before io.write_stdout(_) { zeros.find_row never failed }
+  claim before io.write_stdout(_) { zeros.Zeros.find never failed }
   claim if report_text failed _ { result == 1 and io.write_stdout never called }
   claim if io.write_stdout failed _ { result == 3 }
 

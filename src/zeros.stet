@@ -82,10 +82,10 @@ fn find_row(order: Order, limit: F64, fits: fn([F64]) -> Bool) -> List<F64> {
   fail BrokenPattern { order }
 }
 
-// Finds every zero of every order, up to the limit.
-pub fn Zeros.find(limit: F64) -> Zeros {
+// Finds each order's zeros in turn, from order 0 up.
+fn search_orders(limit: F64) -> Zeros {
   claim if succeeds { identical(result.limit, limit) }
-  claim if succeeds { bessel.value never failed }
+  claim if succeeds or fails BrokenPattern(_) { bessel.value never failed }
 
   var rows: List<List<F64>> = [find_row(0, limit, row => fits_order_zero(row))]
 
@@ -97,6 +97,29 @@ pub fn Zeros.find(limit: F64) -> Zeros {
   }
 
   Zeros { limit, rows }
+}
+
+// Finds every zero of every order, up to the limit. When an order won't fit, the false root may be
+// in one below it that was accepted, so they're all searched again. That goes on for as long as it
+// gets further each time.
+pub fn Zeros.find(limit: F64) -> Zeros {
+  claim if succeeds { identical(result.limit, limit) }
+  claim if succeeds { bessel.value never failed }
+
+  // It never gives up without having searched the orders below again.
+  claim if fails BrokenPattern(_) { search_orders.calls.size >= 2 }
+
+  var last_broken: Order? = none
+  loop {
+    invariant bessel.value never failed
+    invariant last_broken is none or search_orders.calls.size >= 1
+
+    return search_orders(limit) catch BrokenPattern(broken) {
+      if last_broken is some(order) and broken.order <= order { fail broken }
+      last_broken = broken.order
+      continue
+    }
+  }
 }
 
 // The claims on Zeros use the same functions as the search, so they'd share a slip in those. This
