@@ -84,6 +84,22 @@ test "a value that's out of range stops the search" {
   expect Zeros.find(12.0) fails BadValue { .. }
 }
 
+// The library, except that it gives 0 for one order over a range of x, as jn does on an underflow.
+type Blank { order: Int, from: F64, to: F64 }
+
+Blank is Libm {
+  fn jn(self, order: Order, x: F64) -> F64 {
+    if order == @order and @from <= x <= @to { 0.0 } else { Libm.jn(order, x) }
+  }
+}
+
+// The true zero is at 7.016, and 6.5 would interlace just as well.
+test "the edge of a stretch where the library gives 0 isn't a zero" {
+  with Libm = Blank { order: 1, from: 6.5, to: 7.1 } {
+    expect Zeros.find(12.0) fails BrokenPattern { order: 1 }
+  }
+}
+
 type SmallOrder = Int where 0 <= it <= 8
 type Tenths = Int where 0 <= it <= 160
 
