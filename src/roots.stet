@@ -56,3 +56,20 @@ test "an empty or backward bracket has no root" {
 test "the furthest root is narrowed too" {
   expect narrow(0.0, furthest, x => x - 9999.9) is some(root) and (root - 9999.9).abs() <= 1e-10
 }
+
+// Zeros and crests are both found here, so this covers both.
+test "wherever a function is stuck at one value, its root is the true one or there's none" (
+  root: u8,
+  from: u8,
+  length: u8,
+  rises: Bool,
+) {
+  stuck = each(0.0, 0.5, -0.5)
+  slope = if rises { 0.01 } else { -0.01 }
+  truth = F64(root) + 0.3
+  found = narrow(0.0, 256.0, x => {
+    if F64(from) <= x <= F64(from) + F64(length) { stuck } else { slope * (x - truth) }
+  })
+
+  if found is some(at) { expect (at - truth).abs() <= 1e-10 }
+}
