@@ -74,6 +74,7 @@ A library whose values are wrong but plausible could pass these checks.
   and notes that are printed for them.
 - That searching again mends a rejected root, in whichever order it is, by using libraries that give
   wrong signs or shifted values.
+- That a root is only taken where the values really cross zero, and not where they jump or stay at 0.
 - That each damper is on a crest of its mode, for all 734 modes. Their printed distances are compared
   with mpmath's still circles, on heads of many sizes in each unit.
 - That every peak over 30 times the lowest pitch really is ambiguous, and that a peak under that has

@@ -52,11 +52,30 @@ test "a library that shows no crest gives an error" {
   }
 }
 
-// Its slope is 0 everywhere, so bisection ends a hair's breadth from a still circle.
 test "a library that gives only zeros doesn't put a damper on the rim" {
   table = Overtones.find()
   mode = table.modes[each(1, 3, 5)]
   with Libm = Flat { value: 0.0 } {
     expect Spots.find(table.zeros, mode) fails NoCrest { order: mode.diameters }
+  }
+}
+
+// A library whose values rise through 0 at one place, where order 0 then seems to have a crest.
+type Ramp { crest: F64 }
+
+Ramp is Libm {
+  fn jn(self, _order: Order, x: F64) -> F64 { (x - @crest) / 10.0 }
+}
+
+// Mode (0,2) is still at 2.405 and 5.520.
+test "a crest that's next to a still circle or the rim gives an error" {
+  table = Overtones.find()
+  mode = table.modes[3]
+  with Libm = Ramp { crest: each(2.5, 3.3, 4.6, 5.4) } {
+    expect Spots.find(table.zeros, mode) fails NoCrest { order: 0 }
+  }
+
+  with Libm = Ramp { crest: 4.0 } {
+    expect (Spots.find(table.zeros, mode).outermost * mode.zero - 4.0).abs() <= 1e-9
   }
 }

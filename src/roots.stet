@@ -9,7 +9,13 @@ const largest_residual = 1e-8
 // Far enough past this, neighboring floats are over `width` apart, and bisection would never end.
 const furthest = 1e4
 
-// Returns where f is zero between low and high. Returns none if it isn't zero at the place that
+// Whether a function passes through zero between these values, which are under `width` apart in x.
+// One small value isn't enough, since a library that fails may give 0 over a whole stretch.
+fn is_crossing(before: F64, after: F64) -> Bool {
+  (before < 0.0) != (after < 0.0) and max(before.abs(), after.abs()) <= largest_residual
+}
+
+// Returns where f crosses zero between low and high. Returns none if it doesn't at the place that
 // bisection ends, which happens if there was no root, or if a wrong value led the search astray.
 // A bracket that's no wider than `width` has no room for a root.
 pub fn narrow<E>(low: F64, high: F64, f: fn(F64) -> F64 fails E) -> F64? {
@@ -27,8 +33,7 @@ pub fn narrow<E>(low: F64, high: F64, f: fn(F64) -> F64 fails E) -> F64? {
     if (f(middle) < 0.0) == starts_negative { left = middle } else { right = middle }
   }
 
-  root = (left + right) / 2.0
-  if f(root).abs() <= largest_residual { root } else { none }
+  if is_crossing(f(left), f(right)) { (left + right) / 2.0 } else { none }
 }
 
 test "a root is found whichever way the function crosses it" {
