@@ -60,6 +60,19 @@ test "a damper is given in the diameter's unit, and isn't rounded onto the rim" 
   })
 }
 
+test "a low frequency isn't rounded to nothing, or onto its neighbors" with scenarios {
+  with_tool(() => {
+    for (arguments, words) in [
+      ("-d 14in -l 0.04", "lowest pitch is 0.0400 Hz:"),
+      ("-d 14in -l 0.11", "(0,2) 2.295 0.252 Hz"),
+      ("-d 14in -l 0.11", "(1,2) 2.917 0.321 Hz"),
+      ("-d 14in -l 1.1 -n 1 2.05", "(2,1) at 2.35 Hz."),
+    ] {
+      expect run_command(arguments).stdout.words().list().join(" ").contains(words)
+    }
+  })
+}
+
 test "a measurement that makes no sense is refused" with scenarios {
   with_tool(() => {
     for (arguments, complaint) in [
