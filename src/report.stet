@@ -2,7 +2,7 @@
 import unicode
 import ./bessel
 import ./damper { Spots }
-import ./head { Head }
+import ./head { Head, Hertz }
 import ./overtones { Count, Mode, Overtones }
 import ./pitch
 
@@ -93,3 +93,13 @@ pub const explanation = """
   on a kettledrum, the note that you hear is (1,1), well above it.
 
   """
+
+test "a printed frequency is within half a percent of the true one" (
+  hertz: Hertz,
+  thousandths: u16,
+) {
+  for exact in [F64(hertz), F64(Int(thousandths) + 1) / 1000.0] {
+    shown = frequency_text(exact).trim_suffix(" Hz").to_float() else panic("it's a number")
+    expect (shown / exact - 1.0).abs() <= 0.005_001
+  }
+}
