@@ -34,4 +34,5 @@
   rounding would move it by over about a sixth of the space between its mode's still circles.
 - If the library's zeros don't come to 734 overtones, or it puts a crest next to a still circle,
   there's an error and no report.
+- An overtone's frequency is given to 0.1 Hz, or under 10 Hz to at least three digits.
 - Notes are in equal temperament with A4 at 440 Hz, and are spelled with sharps.

@@ -71,7 +71,7 @@ A library whose values are wrong but plausible could pass these checks.
 
 **Only tested**
 - That the zeros are the true ones. All 734 are compared with mpmath's, as are the names, frequencies
-  and notes that are printed for them.
+  and notes that are printed for them. A printed frequency is within half a percent, however low.
 - That searching again mends a rejected root, in whichever order it is, by using libraries that give
   wrong signs or shifted values.
 - That a root is only taken where the values really cross zero, and not where they jump or stay at 0.

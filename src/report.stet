@@ -10,7 +10,14 @@ pub data Report { head: Head, overtones: Overtones }
 
 pub fn Report.hertz(self, mode: Mode) -> F64 { @head.lowest * @overtones.ratio(mode) }
 
-pub fn frequency_text(hertz: F64) -> Text { "{hertz.to_fixed(1)} Hz" }
+// Gives a tenth of a hertz, or more decimal places if it takes that to show three digits.
+pub fn frequency_text(hertz: F64) -> Text {
+  for (least, places) in [(10.0, 1), (1.0, 2), (0.1, 3), (0.01, 4)] {
+    if hertz >= least { return "{hertz.to_fixed(places)} Hz" }
+  }
+
+  "{hertz} Hz"
+}
 
 pub const damper_headings: List<Text> = ["Damper", "Or at", "Pair"]
 

@@ -15,7 +15,8 @@ for lowest in 8.3 110 261.63; do
         cents = int(6900 + 1200 * log(hertz / 440) / log(2) + 0.5)
         key = int((cents + 50) / 100)  # as MIDI numbers them
         note = names[key % 12 + 1] (int(key / 12) - 1)
-        printf "(%d,%d) %.3f %.1f %s %+d\n", $2, $3, $1 / first, hertz, note, cents - 100 * key
+        shown = sprintf(hertz < 10 ? "%.2f" : "%.1f", hertz)
+        printf "(%d,%d) %.3f %s %s %+d\n", $2, $3, $1 / first, shown, note, cents - 100 * key
       }
     ' > expected
 
