@@ -53,9 +53,11 @@ starting over gets no further.
 - A narrowed root is inside its bracket. An order is only given up on after three searches, and the
   whole search only after it has started over.
 - Once a value from `jn` is refused or the whole search has given up, no report is printed.
+- The report is for the head and the count that you gave, and has a paragraph for every peak. It's
+  printed whole, once and with nothing else, and the exit code is 0 exactly when that worked.
 
-The proofs stop at the cells of a table and the opening words of a paragraph, so putting those
-together into the report is only tested. They take as given the code that names a mode, works out a
+The proofs cover the cells of a table and the opening words of a paragraph, so laying out the one and
+finishing the other are only tested. They take as given the code that names a mode, works out a
 frequency or a distance in cents, and reads back a printed length. They don't say that a run gives a
 report.
 

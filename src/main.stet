@@ -15,6 +15,9 @@ import ./zeros
 // Nothing uses a value from the C library that hasn't been checked.
 claim never uses bessel.Libm except [bessel.value]
 
+// So that the claims about io.write_stdout cover all that's printed, apart from --help.
+claim never uses Stdout except [io.write_stdout, cli.read, cli.report]
+
 // Predicts a drumhead's overtones, matches them to measured peaks, and says where to try a damper.
 data Options {
   peaks: List<Hertz>,  // the peaks that you measured, in hertz
@@ -30,7 +33,26 @@ Options is cli.Cli {
   count as "-n --count N"
 }
 
+spec fn is_for(results: Report, options: Options) -> Bool {
+  identical(results.head.diameter, options.diameter) and results.head.lowest == options.lowest
+}
+
 fn report_text(options: Options) -> Text {
+  // The table and the verdicts are for her head, her count and all of her peaks.
+  claim if succeeds {
+    any Report.overtone_table(results, count) returned table {
+      is_for(results, options) and count == options.count and result.starts_with(table)
+    }
+  }
+
+  claim if succeeds {
+    any peaks.paragraphs(results, given) returned texts {
+      is_for(results, options)
+        and identical(given, options.peaks)
+        and every text in texts { result.contains(text) }
+    }
+  }
+
   drumhead = Head { diameter: options.diameter, lowest: options.lowest }
   results = Report { head: drumhead, overtones: Overtones.find() }
   var paragraphs: List<Text> = [results.overtone_table(options.count)]
@@ -46,6 +68,17 @@ fn main() -> u8 {
   claim before io.write_stdout(_) { zeros.Zeros.find never failed }
   claim if report_text failed _ { result == 1 and io.write_stdout never called }
   claim if io.write_stdout failed _ { result == 3 }
+
+  // Arguments that are accepted give the whole of their own report, or an exit code that says not.
+  claim before report_text(given) {
+    any cli.read<Options>(_, _, _, _, _) returned parsed { identical(given, parsed) }
+  }
+
+  claim before io.write_stdout(printed) {
+    not io.write_stdout called and any report_text(_) returned whole { printed == whole.bytes }
+  }
+
+  claim if cli.read<Options> returned _ { (result == 0) == (io.write_stdout returned _) }
 
   options = cli.read<Options>("drumhead") catch e { return cli.report(e) }
   text = report_text(options) catch e {
