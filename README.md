@@ -49,7 +49,8 @@ starting over gets no further.
   with that overtone's name, exactly when one is and every other is over 25 cents further away.
   Anything else is AMBIGUOUS.
 - The rows under a verdict are for exactly the overtones within 25 cents of the best fit, each with
-  its own name, frequency and distance. No damper is worked out for a peak that fits nothing.
+  its own name, frequency and distance. They're worked out whenever such a peak fits, and no damper
+  is for a peak that fits nothing.
 - A narrowed root is inside its bracket. An order is only given up on after three searches, and the
   whole search only after it has started over.
 - Once a value from `jn` is refused or the whole search has given up, no report is printed.

@@ -172,6 +172,11 @@ fn verdict_text(results: Report, comparison: Comparison?) -> Text {
     }
   }
 
+  // That table is worked out for every peak that fits.
+  claim if succeeds and comparison is some(made) and not fits_nothing(made.offsets) {
+    candidate_rows called
+  }
+
   some(Comparison { offsets, verdict }) = comparison
     else return "AMBIGUOUS. It's over {crowded_ratio} times the lowest pitch.\n"
       + "  Overtones are so crowded there that several fit any peak equally well.\n"
