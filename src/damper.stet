@@ -35,7 +35,8 @@ pub fn leeway(mode: Mode) -> F64 { 0.5 / mode.zero }
 // from wherever the mode is still: the rim, its circles, and the center if its lines cross there.
 pub spec fn is_clear(zeros: Zeros, mode: Mode, from: F64, to: F64) -> Bool {
   room = 0.5 / mode.zero
-  to < 1.0 - room
+  -room <= from
+    and to < 1.0 - room
     and (mode.diameters == 0 or room < from)
     and 0 <= mode.diameters < zeros.rows.size
     and every zero in zeros.rows[mode.diameters] {
