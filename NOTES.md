@@ -2,10 +2,21 @@
 
 ## Open questions
 - **Is the "lowest pitch" the head's lowest vibration?** It's taken to be that, mode (0,1). On a
-  kettledrum the note that one hears is mode (1,1), so the report warns against entering that.
+  kettledrum the note that one hears is mode (1,1), so the report warns against entering that. If
+  she does anyway, a peak can get a wrong "likely". The alternative is an option that says which
+  mode her pitch is.
 - **May two peaks match one overtone?** "Counted twice" is taken to be about the list of overtones.
   Uneven tension can split one overtone into two peaks, so each peak is judged alone, and the report
-  warns when different peaks have the same likely match.
+  warns when different peaks have the same likely match. The lowest pitch doesn't count as a peak
+  for that, so with 110 Hz lowest, a peak at 113 Hz is likely (0,1) with no warning. The alternative
+  is to warn there too, which would also flag a second reading of the same pitch.
+- **Should values that are wrong but plausible be caught?** Only the checks that the spec asks for
+  are made. A library that moves order 1 by 0.25 passes them, and lists (1,1) over a semitone sharp.
+  The alternative is to check each zero against the orders on either side, where
+  J(m-1) + J(m+1) has to be 0, at two more calls for each zero.
+- **Should a library that crashes or hangs get exit code 1?** A crash gives a stack trace, no report
+  and 101, and a hang lasts until she stops it. The alternative is a time limit on `jn`, which a
+  busy machine could also reach, and catching the panic, which could blame the library for a bug here.
 
 ## Rules that must always hold
 1. No overtone is skipped or counted twice.

@@ -28,8 +28,8 @@ further away. The report ends by explaining its columns. Air and the shell can s
 pitches by over a semitone, so **test a match with tape or a fingertip before you cut anything.**
 
 It exits with 0 after a report, whatever the verdicts, 1 if the C library's values can't be trusted,
-2 for a wrong argument, and 3 if the report couldn't be written. If the C library crashes, it says
-that the library's process ended, prints no report, and exits with 101.
+2 for a wrong argument or a missing main.foreign, and 3 if the report couldn't be written. If the C
+library crashes, it says that the library's process ended, prints no report, and exits with 101.
 
 ## How it works
 Mode (m,n)'s frequency is proportional to the nth zero of the Bessel function of order m. The values
@@ -49,16 +49,16 @@ starting over gets no further.
   with that overtone's name, exactly when one is and every other is over 25 cents further away.
   Anything else is AMBIGUOUS.
 - The rows under a verdict are for exactly the overtones within 25 cents of the best fit, each with
-  its own name, frequency and distance. They're worked out whenever such a peak fits, and no damper
-  is for a peak that fits nothing.
+  its own name, frequency and distance. They're worked out for each compared peak that fits, and no
+  damper is worked out for one that fits nothing.
 - A narrowed root is inside its bracket. An order is only given up on after three searches, and the
   whole search only after it has started over.
 - Once a value from `jn` is refused or the whole search has given up, no report is printed.
 - The report is for the head and the count that you gave, and has a paragraph for every peak. It's
   printed whole, once and with nothing else, and the exit code is 0 exactly when that worked.
 
-The proofs cover the cells of a table and the opening words of a paragraph, so laying out the one and
-finishing the other are only tested. They take as given the code that names a mode, works out a
+The proofs stop at the cells of a table and the opening words of a paragraph, so getting the cells
+into a printed table is only tested. They take as given the code that names a mode, works out a
 frequency or a distance in cents, and reads back a printed length. They don't say that a run gives a
 report.
 
