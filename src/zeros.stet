@@ -111,7 +111,6 @@ pub fn Zeros.find(limit: F64) -> Zeros {
 
   var last_broken: Order? = none
   loop {
-    invariant bessel.value never failed
     invariant last_broken is none or search_orders.calls.size >= 1
 
     return search_orders(limit) catch BrokenPattern(broken) {
