@@ -1,22 +1,9 @@
 # Notes
 
 ## Open questions
-- **Is the "lowest pitch" the head's lowest vibration?** It's taken to be that, mode (0,1). On a
-  kettledrum the note that one hears is mode (1,1), so the report warns against entering that. If
-  she does anyway, a peak can get a wrong "likely". The alternative is an option that says which
-  mode her pitch is.
-- **May two peaks match one overtone?** "Counted twice" is taken to be about the list of overtones.
-  Uneven tension can split one overtone into two peaks, so each peak is judged alone, and the report
-  warns when different peaks have the same likely match. The lowest pitch doesn't count as a peak
-  for that, so with 110 Hz lowest, a peak at 113 Hz is likely (0,1) with no warning. The alternative
-  is to warn there too, which would also flag a second reading of the same pitch.
-- **Should values that are wrong but plausible be caught?** Only the checks that the spec asks for
-  are made. A library that moves order 1 by 0.25 passes them, and lists (1,1) over a semitone sharp.
-  The alternative is to check each zero against the orders on either side, where
-  J(m-1) + J(m+1) has to be 0, at two more calls for each zero.
-- **Should a library that crashes or hangs get exit code 1?** A crash gives a stack trace, no report
-  and 101, and a hang lasts until she stops it. The alternative is a time limit on `jn`, which a
-  busy machine could also reach, and catching the panic, which could blame the library for a bug here.
+- **Is a repeated `--lowest` "a mode given twice"?** It's taken not to be. As with `--diameter` and
+  `--count`, the last value is used, with or without `--known`. The alternative is to refuse it when
+  there's a `--known`.
 
 ## Rules that must always hold
 1. No overtone is skipped or counted twice.
@@ -28,15 +15,34 @@
 5. If my peak fits no overtone, I'm told so, and I'm not sent to damp the nearest one.
 6. A suggested damper is on the head, where that overtone moves, and never on one of its still
    circles. That goes for the distance as it's printed.
+7. Each known mode has exactly the pitch that I gave, whatever order I give them in.
+8. Fitting never skips an overtone or counts one twice, and the table is in order of fitted pitch.
+9. My peaks are judged against the same pitches that the table shows, so 4 and 5 hold of those.
 
 ## Other rules that a user would notice
 - Distances are rounded to whole cents before a peak is judged, so verdicts agree with what's printed.
 - A rival counts even if it's just outside the tolerance: 49 cents against 51 is ambiguous.
 - Peaks are compared with all the overtones, and not only those that `--count` lists.
 - A likely match also names any other overtone that's within the tolerance.
-- A peak over 30 times the lowest pitch is called ambiguous, with no candidates named.
-- A peak below the lowest pitch that fits nothing gets a hint to check that pitch.
-- The lowest pitch is itself listed and matched, as (0,1).
+- Equally near rivals, and "also fits" lines, go in the table's order. Known modes get no favor.
+- A peak over the pitch of an ideal ratio of 30 is called ambiguous, with no candidates named. With
+  `--known`, the verdict names that pitch.
+- A peak that's below every mode and fits nothing gets a hint to check the lowest pitch, if (0,1) is
+  known.
+- Different peaks with the same likely match bring a caution. Neither `--lowest` nor `--known` counts
+  as a peak for that.
+- `--lowest` is a known (0,1), and is listed and matched as that. It or a `--known` is needed.
+- Any `--known` gives the fitted report, even if it's only (0,1). A likely match that's `beyond` the
+  known modes then says so.
+- `--known M,N=HZ` has only digits in M and N, and no spaces. HZ has the limits of `--lowest`. The mode
+  has to be among an ideal head's lowest 20, and can't be given twice, even at one pitch.
+- Known pitches are plotted against their unrounded ideal ratios. A mode between two neighbors is on
+  the line through them. One past the last is on the line through the last and the nearest that's at
+  least 0.5 less, or if there's none, keeps its ideal proportion to the last. One before the first
+  keeps its ideal proportion to the first.
+- Modes with equal fitted pitches, before rounding, go in ideal order.
+- A fit is refused if any of the 734 modes, listed or not, has no positive pitch or a shift of over
+  1200 cents either way. Shifts are rounded to whole cents first.
 - A mode and its turned twin have one pitch, so they're one overtone.
 - `--count` goes up to 734, which covers five octaves.
 - The diameter needs its unit, and dampers are given in that unit. It doesn't affect the pitches.
@@ -45,5 +51,6 @@
   rounding would move it by over about a sixth of the space between its mode's still circles.
 - If the library's zeros don't come to 734 overtones, or it puts a crest next to a still circle,
   there's an error and no report.
-- An overtone's frequency is given to 0.1 Hz, or under 10 Hz to at least three digits.
+- An overtone's frequency is given to 0.1 Hz, or under 10 Hz to at least three digits. A known mode's
+  is printed that way too, but all of its digits are used.
 - Notes are in equal temperament with A4 at 440 Hz, and are spelled with sharps.
