@@ -63,6 +63,31 @@ pub fn Diameter.distance_text(self, fraction: F64, leeway: F64) -> Text {
   exact
 }
 
+// A mode that she has identified, and its pitch.
+pub data Known { diameters: Int, circles: Int, hertz: Hertz }
+
+pub fn Known.name(self) -> Text { "({@diameters},{@circles})" }
+
+pub fn Known.is_lowest(self) -> Bool { @diameters == 0 and @circles == 1 }
+
+Known is Shown {
+  fn text(self) -> Text { "{@diameters},{@circles}={@hertz}" }
+}
+
+pub Known is FromText {
+  misfit = "must be a mode and its hertz (at least 1e-300, and at most 1e300), such as 1,1=187.4"
+
+  fn read(text: Str) -> Known? {
+    (mode, some(hertz)) = text.cut('=') else return none
+    (diameters, some(circles)) = mode.cut(',') else return none
+    Known {
+      diameters: try diameters.parse_digits(10),
+      circles: try circles.parse_digits(10),
+      hertz: try Hertz.of(try hertz.to_float()),
+    }
+  }
+}
+
 pub data Head { diameter: Diameter, lowest: Hertz }
 
 test "a diameter is a positive length with a unit" {
@@ -71,6 +96,14 @@ test "a diameter is a positive length with a unit" {
   expect Diameter.read(
     each("14", "in", "0mm", "5e-324mm", "-3cm", "infin", "nanmm", "1e999in", "2ft")
   ) is none
+}
+
+test "a known mode is two whole numbers and a pitch" {
+  expect Known.read("2,1=259.3") == Known { diameters: 2, circles: 1, hertz: 259.3 }
+  expect Known.read(
+    each("", "1,1", "=9", "1=9", ",1=9", "1,=9", "1,1,1=9", "-1,1=9", "1.0,1=9", "(1,1)=9")
+  ) is none
+  expect Known.read("1,1={each("", "0", "-9", "nan", "inf", "1e301", "1e-301", "9Hz", "9=9")}") is none
 }
 
 test "a distance only gets more decimal places when it needs them" {
