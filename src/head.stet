@@ -90,6 +90,9 @@ pub Known is FromText {
 
 pub data Head { diameter: Diameter, lowest: Hertz }
 
+// The lowest pitch counts as a known (0,1).
+pub fn Head.all_known(self) -> List<Known> { [Known { diameters: 0, circles: 1, hertz: @lowest }] }
+
 test "a diameter is a positive length with a unit" {
   expect Diameter.read("14in") == Diameter { length: 14.0, unit: :inches }
   expect Diameter.read("35.5 cm") == Diameter { length: 35.5, unit: :centimeters }
@@ -103,7 +106,8 @@ test "a known mode is two whole numbers and a pitch" {
   expect Known.read(
     each("", "1,1", "=9", "1=9", ",1=9", "1,=9", "1,1,1=9", "-1,1=9", "1.0,1=9", "(1,1)=9")
   ) is none
-  expect Known.read("1,1={each("", "0", "-9", "nan", "inf", "1e301", "1e-301", "9Hz", "9=9")}") is none
+  expect Known.read("1,1={each("", "0", "-9", "nan", "inf", "1e301", "1e-301", "9Hz", "9=9")}")
+    is none
 }
 
 test "a distance only gets more decimal places when it needs them" {

@@ -6,6 +6,7 @@ import io
 import system
 import ./bessel
 import ./damper
+import ./fit { Fit, Refusal }
 import ./head { Diameter, Head, Hertz }
 import ./overtones { Count, Overtones }
 import ./peaks
@@ -54,7 +55,7 @@ fn report_text(options: Options) -> Text {
   }
 
   drumhead = Head { diameter: options.diameter, lowest: options.lowest }
-  results = Report { head: drumhead, overtones: Overtones.find() }
+  results = Report { head: drumhead, fit: Fit.new(Overtones.find(), drumhead.all_known()) }
   var paragraphs: List<Text> = [results.overtone_table(options.count)]
   paragraphs.append(peaks.paragraphs(results, options.peaks))
   if not options.peaks.is_empty() { paragraphs.push(peaks.explanation) }
@@ -66,7 +67,11 @@ fn main() -> u8 {
   // Once a value has been refused, or the search has given up, she gets an error and no report.
   claim before io.write_stdout(_) { bessel.value never failed }
   claim before io.write_stdout(_) { zeros.Zeros.find never failed }
-  claim if report_text failed _ { result == 1 and io.write_stdout never called }
+  claim if report_text failed _ { io.write_stdout never called }
+  claim if report_text failed _ {
+    result == if Fit.new failed _ { 2 } else { 1 }
+  }
+
   claim if io.write_stdout failed _ { result == 3 }
 
   // Arguments that are accepted give the whole of their own report, or an exit code that says not.
@@ -83,6 +88,8 @@ fn main() -> u8 {
   options = cli.read<Options>("drumhead") catch e { return cli.report(e) }
   text = report_text(options) catch e {
     problem = match e {
+      Refusal(refusal) =>
+        return io.report(2, "drumhead: --known: {system.unquoted_line(refusal.reason())}")
       bessel.BadValue(bad) => "jn({bad.order}, {bad.x}) gave {bad.value}, which is out of range"
       damper.NoCrest(missing) => "order {missing.order} has no crest between two of its zeros"
       overtones.WrongCount(wrong) => "it gave {wrong.found} modes, which is the wrong number"

@@ -17,7 +17,7 @@ type Comparison { offsets: List<Int>, verdict: Verdict }
 
 // How many cents the peak is above each mode, in the modes' order.
 spec fn offsets_of(results: Report, peak: Hertz) -> [Int] {
-  results.overtones.modes.map(mode => pitch.cents_above(peak, results.hertz(mode)))
+  results.fit.modes.map(mode => pitch.cents_above(peak, results.fit.hertz(mode)))
 }
 
 spec fn fits_nothing(offsets: [Int]) -> Bool {
@@ -54,11 +54,11 @@ spec fn is_right(verdict: Verdict, offsets: [Int]) -> Bool {
 
 // Returns none if the peak is among overtones that are too crowded to name.
 fn compare(results: Report, peak: Hertz) -> Comparison? {
-  claim (result is none) == (peak > 30.0 * results.head.lowest)
+  claim (result is none) == (peak > results.fit.hertz_at(30.0))
   claim if result is some(comparison) { comparison.offsets == offsets_of(results, peak) }
 
-  if peak > crowded_ratio * results.head.lowest { return none }
-  offsets = results.overtones.modes.map(mode => pitch.cents_above(peak, results.hertz(mode)))
+  if peak > results.fit.hertz_at(crowded_ratio) { return none }
+  offsets = results.fit.modes.map(mode => pitch.cents_above(peak, results.fit.hertz(mode)))
   Comparison { verdict: matching.judge(offsets.map(cents => Size(cents.abs()))), offsets }
 }
 
@@ -66,10 +66,10 @@ fn candidate_rows(results: Report, offsets: [Int], candidates: [Size]) -> List<L
   // Each row has its own mode's name, pitch, distance from the peak and dampers.
   claim if succeeds {
     result.size == candidates.size and every i, at in candidates {
-      spec mode = results.overtones.modes[at]
+      spec mode = results.fit.modes[at]
       result[i].size == 6
         and result[i][0] == mode.name()
-        and result[i][1] == frequency_text(results.hertz(mode))
+        and result[i][1] == frequency_text(results.fit.hertz(mode))
         and result[i][2] == cents_text(offsets[at])
         and report.are_good_dampers(results, mode, result[i][3..])
     }
@@ -77,8 +77,12 @@ fn candidate_rows(results: Report, offsets: [Int], candidates: [Size]) -> List<L
 
   var rows = List<List<Text>>()
   for at in candidates {
-    mode = results.overtones.modes[at]
-    cells: List<Text> = [mode.name(), frequency_text(results.hertz(mode)), cents_text(offsets[at])]
+    mode = results.fit.modes[at]
+    cells: List<Text> = [
+      mode.name(),
+      frequency_text(results.fit.hertz(mode)),
+      cents_text(offsets[at]),
+    ]
     rows.push(cells + results.damper_cells(mode))
   }
 
@@ -96,10 +100,10 @@ fn cents_text(cents: Int) -> Text { "{pitch.signed(cents)} cents" }
 
 fn likely_text(results: Report, offsets: [Int], chosen: Size) -> Text {
   claim if succeeds {
-    result.starts_with("likely {results.overtones.modes[chosen].name()}.")
+    result.starts_with("likely {results.fit.modes[chosen].name()}.")
   }
 
-  modes = results.overtones.modes
+  modes = results.fit.modes
   var text = "likely {modes[chosen].name()}.\n" + candidate_table(results, offsets, [chosen])
   for at, cents in offsets {
     if at != chosen and cents.abs() <= matching.tolerance {
@@ -121,7 +125,7 @@ fn ambiguous_text(results: Report, offsets: [Int], rivals: [Size]) -> Text {
 fn no_fit_text(results: Report, offsets: [Int], nearest: Size) -> Text {
   claim result.starts_with("NO MATCH.")
 
-  mode = results.overtones.modes[nearest]
+  mode = results.fit.modes[nearest]
   hint = if offsets[0] < 0 {
     "It's below the lowest pitch that you gave, so check that pitch."
   } else {
@@ -130,7 +134,7 @@ fn no_fit_text(results: Report, offsets: [Int], nearest: Size) -> Text {
 
   "NO MATCH. It fits no overtone within {matching.tolerance} cents.\n"
     + "  It's {cents_text(offsets[nearest])} from the nearest, {mode.name()} at "
-    + "{frequency_text(results.hertz(mode))}.\n  {hint}\n"
+    + "{frequency_text(results.fit.hertz(mode))}.\n  {hint}\n"
 }
 
 // Whether the text opens with the verdict that these offsets call for.
@@ -147,11 +151,11 @@ spec fn gives_verdict(text: [u8], modes: [Mode], offsets: [Int]) -> Bool {
 }
 
 fn verdict_text(results: Report, comparison: Comparison?) -> Text {
-  proved require if comparison is some(made) { made.offsets.size == results.overtones.modes.size }
+  proved require if comparison is some(made) { made.offsets.size == results.fit.modes.size }
 
   claim if succeeds {
     match comparison {
-      some(made) => gives_verdict(result, results.overtones.modes, made.offsets)
+      some(made) => gives_verdict(result, results.fit.modes, made.offsets)
       none => result.starts_with("AMBIGUOUS.")
     }
   }
@@ -159,7 +163,7 @@ fn verdict_text(results: Report, comparison: Comparison?) -> Text {
   // She's only sent to damp the modes that fit best, and none if her peak fits nothing.
   claim before Report.damper_cells(_, mode) {
     comparison is some(made) and not fits_nothing(made.offsets) and any at in 0..made.offsets.size {
-      is_rival(made.offsets, at) and identical(mode, results.overtones.modes[at])
+      is_rival(made.offsets, at) and identical(mode, results.fit.modes[at])
     }
   }
 
@@ -209,12 +213,12 @@ fn heading(peak: Hertz) -> Text { "Peak at {peak} Hz ({pitch.note(peak)}): " }
 spec fn is_about(paragraph: [u8], results: Report, peak: Hertz) -> Bool {
   if not paragraph.starts_with(heading(peak)) { return false }
   rest = paragraph[heading(peak).size..]
-  if peak > 30.0 * results.head.lowest { return rest.starts_with("AMBIGUOUS.") }
-  gives_verdict(rest, results.overtones.modes, offsets_of(results, peak))
+  if peak > results.fit.hertz_at(30.0) { return rest.starts_with("AMBIGUOUS.") }
+  gives_verdict(rest, results.fit.modes, offsets_of(results, peak))
 }
 
 fn peak_text(results: Report, peak: Hertz, comparison: Comparison?) -> Text {
-  proved require (comparison is none) == (peak > 30.0 * results.head.lowest)
+  proved require (comparison is none) == (peak > results.fit.hertz_at(30.0))
   proved require if comparison is some(made) { made.offsets == offsets_of(results, peak) }
 
   claim if succeeds { is_about(result, results, peak) }
@@ -239,7 +243,7 @@ pub fn paragraphs(results: Report, peaks: [Hertz]) -> List<Text> {
 
   for at, sharing in peaks_by_mode {
     if sharing.size > 1 {
-      texts.push(shared_match_text(results.overtones.modes[at], sharing))
+      texts.push(shared_match_text(results.fit.modes[at], sharing))
     }
   }
 

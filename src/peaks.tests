@@ -1,3 +1,4 @@
+import ./fit { Fit }
 import ./head { Diameter, Head }
 import ./overtones { Overtones }
 import ./zeros { Zeros }
@@ -6,7 +7,8 @@ const reference: [u8] = embed "../test/reference/zeros.txt"
 
 fn head_at(lowest: Hertz) -> Report {
   diameter = Diameter.read("14in") else panic("it's a diameter")
-  Report { head: Head { diameter, lowest }, overtones: Overtones.find() }
+  drumhead = Head { diameter, lowest }
+  Report { head: drumhead, fit: Fit.new(Overtones.find(), drumhead.all_known()) }
 }
 
 // The name and frequency of each mode of a head at 100 Hz, from mpmath's zeros.

@@ -2,13 +2,12 @@
 import unicode
 import ./bessel
 import ./damper { Spots }
+import ./fit { Fit }
 import ./head { Head, Hertz }
-import ./overtones { Count, Mode, Overtones }
+import ./overtones { Count, Mode }
 import ./pitch
 
-pub data Report { head: Head, overtones: Overtones }
-
-pub fn Report.hertz(self, mode: Mode) -> F64 { @head.lowest * @overtones.ratio(mode) }
+pub data Report { head: Head, fit: Fit }
 
 // Gives a tenth of a hertz, or more decimal places if it takes that to show three digits.
 pub fn frequency_text(hertz: F64) -> Text {
@@ -24,7 +23,7 @@ pub const damper_headings: List<Text> = ["Damper", "Or at", "Pair"]
 // Whether the distance, as it's printed, is on the head and away from wherever the mode is still.
 spec fn is_good_spot(results: Report, mode: Mode, cell: Str) -> Bool {
   results.head.diameter.fraction_at(cell) is some(shown)
-    and damper.is_clear(results.overtones.zeros, mode, shown, shown)
+    and damper.is_clear(results.fit.overtones.zeros, mode, shown, shown)
 }
 
 // Whether these cells, under damper_headings, only send her to where the mode moves.
@@ -46,7 +45,7 @@ pub fn Report.damper_cells(self, mode: Mode) -> List<Text> {
   claim if succeeds { are_good_dampers(self, mode, result) }
   claim if succeeds { bessel.value never failed }
 
-  spots = Spots.find(@overtones.zeros, mode)
+  spots = Spots.find(@fit.overtones.zeros, mode)
   [
     if mode.diameters == 0 { "center" } else { @spot_text(mode, spots.strongest) },
     if mode.circles == 1 { "-" } else { @spot_text(mode, spots.outermost) },
@@ -58,18 +57,18 @@ fn Report.overtone_rows(self, count: Count) -> List<List<Text>> {
   // The table has a row for each of the lowest modes, in order, with its name, pitch and dampers.
   claim if succeeds {
     result.size == count and every i, row in result {
-      spec mode = @overtones.modes[i]
+      spec mode = @fit.modes[i]
       row.size == 7
         and row[0] == mode.name()
-        and row[2] == frequency_text(@hertz(mode))
+        and row[2] == frequency_text(@fit.hertz(mode))
         and are_good_dampers(self, mode, row[4..])
     }
   }
 
   var rows = List<List<Text>>()
-  for mode in @overtones.lowest(count) {
-    hertz = @hertz(mode)
-    ratio = @overtones.ratio(mode).to_fixed(3)
+  for mode in @fit.lowest(count) {
+    hertz = @fit.hertz(mode)
+    ratio = @fit.ratio(mode).to_fixed(3)
     rows.push([mode.name(), ratio, frequency_text(hertz), pitch.note(hertz)] + @damper_cells(mode))
   }
 
