@@ -88,10 +88,16 @@ pub Known is FromText {
   }
 }
 
-pub data Head { diameter: Diameter, lowest: Hertz }
+pub data Head { diameter: Diameter, lowest: Hertz?, known: List<Known> = [] }
+
+// Whether she gets the fitted report, and not an ideal head's.
+pub fn Head.is_fitted(self) -> Bool { not @known.is_empty() }
 
 // The lowest pitch counts as a known (0,1).
-pub fn Head.all_known(self) -> List<Known> { [Known { diameters: 0, circles: 1, hertz: @lowest }] }
+pub fn Head.all_known(self) -> List<Known> {
+  hertz = @lowest else return @known
+  @known + [Known { diameters: 0, circles: 1, hertz }]
+}
 
 test "a diameter is a positive length with a unit" {
   expect Diameter.read("14in") == Diameter { length: 14.0, unit: :inches }

@@ -1,13 +1,13 @@
-// drumhead --diameter LENGTH --lowest HZ [PEAK...]
+// drumhead --diameter LENGTH [--lowest HZ] [--known M,N=HZ]... [PEAK...]
 //
-// Prints the overtones of an ideal drumhead, the likely match for each peak, and where to damp it.
+// Prints a drumhead's overtones, the likely match for each peak, and where to damp it.
 import cli
 import io
 import system
 import ./bessel
 import ./damper
 import ./fit { Fit, Refusal }
-import ./head { Diameter, Head, Hertz }
+import ./head { Diameter, Head, Hertz, Known }
 import ./overtones { Count, Overtones }
 import ./peaks
 import ./report { Report }
@@ -23,19 +23,24 @@ claim never uses Stdout except [io.write_stdout, cli.read, cli.report]
 data Options {
   peaks: List<Hertz>,  // the peaks that you measured, in hertz
   diameter: Diameter,  // the head's diameter, such as 14in, 35.5cm or 355mm
-  lowest: Hertz,       // its lowest pitch, in hertz
+  lowest: Hertz?,      // its lowest pitch, in hertz, which is mode (0,1)
+  known: List<Known>,  // a mode that you've identified and its pitch, such as 1,1=187.4
   count: Count = 12,   // how many modes to list
-}
+} where lowest is not none or not known.is_empty(), "--lowest is needed, unless you give --known"
 
 Options is cli.Cli {
   peaks as "PEAK",
   diameter as "-d --diameter LENGTH",
   lowest as "-l --lowest HZ",
+  known as "-k --known M,N=HZ",
   count as "-n --count N"
 }
 
 spec fn is_for(results: Report, options: Options) -> Bool {
-  identical(results.head.diameter, options.diameter) and results.head.lowest == options.lowest
+  identical(results.head.diameter, options.diameter)
+    and identical(results.head.lowest, options.lowest)
+    and identical(results.head.known, options.known)
+    and identical(results.fit.known, results.head.all_known())
 }
 
 fn report_text(options: Options) -> Text {
@@ -54,12 +59,13 @@ fn report_text(options: Options) -> Text {
     }
   }
 
-  drumhead = Head { diameter: options.diameter, lowest: options.lowest }
+  drumhead = Head { diameter: options.diameter, lowest: options.lowest, known: options.known }
   results = Report { head: drumhead, fit: Fit.new(Overtones.find(), drumhead.all_known()) }
   var paragraphs: List<Text> = [results.overtone_table(options.count)]
   paragraphs.append(peaks.paragraphs(results, options.peaks))
   if not options.peaks.is_empty() { paragraphs.push(peaks.explanation) }
   paragraphs.push(report.explanation)
+  if drumhead.is_fitted() { paragraphs.push(results.fit_explanation()) }
   paragraphs.join("\n")
 }
 

@@ -95,6 +95,54 @@ test "a measurement that makes no sense is refused" with scenarios {
   })
 }
 
+fn fitted_closing(first: Str) -> Text {
+  """
+    {report.explanation}
+    "Ratio" is to {first}. "Shift" is in cents from an ideal head with that {first}.
+    A pitch "between" your known modes is surer than one "beyond" them, but a
+    misnamed mode spoils both.
+
+    """
+}
+
+test "any known mode gives the fitted table, even if it's only (0,1)" with scenarios {
+  table = """
+    Your 14 in head, fitted to 1 known mode:
+
+    Mode   Ratio  Frequency  Note   Shift  Basis    Damper  Or at  Pair
+    (0,1)  1.000   110.0 Hz  A2 +0     +0  known    center      -     -
+    (1,1)  1.593   175.3 Hz  F3 +6     +0  beyond  3.36 in      -   90°
+
+    """
+  with_tool(() => {
+    expect run_command("-d 14in -k 0,1=110 -n 2")
+      == CommandResult { stdout: "{table}\n{fitted_closing("(0,1)")}" }
+  })
+}
+
+test "known modes that make no sense are refused" with scenarios {
+  set_time_limit(120s)
+  with_tool(() => {
+    for (arguments, complaint) in [
+      ("-k 1,1", "such as 1,1=187.4"),
+      ("-k 1,1=0", "at least"),
+      ("-l 110 -k 1,4=620", "(1,4) isn't among an ideal head's lowest 20 modes"),
+      ("-l 110 -k 1,1=187.4 -k 0,1=110", "(0,1) is given twice"),
+      ("-k 1,1=150 -k 1,1=150", "(1,1) is given twice"),
+      ("-l 110 -k 1,1=259.3 -n 2", "a mode may be misnamed"),
+      ("-l 1e-300 -k 1,1=1e300", "a mode may be misnamed"),
+      (
+        "-l 100 -k 0,2=450 -k 2,2=690 -k 5,1=720 -k 1,3=215",
+        "may be misnamed, since (4,2) would have no",
+      ),
+    ] {
+      result = run_command("-d 14in {arguments}")
+      expect result.exit_code == 2 and result.stdout == ""
+      expect result.stderr.contains("--known") and result.stderr.contains(complaint)
+    }
+  })
+}
+
 // A library that gives one value for everything.
 type Stuck { value: F64 }
 

@@ -58,10 +58,10 @@ fn Report.overtone_rows(self, count: Count) -> List<List<Text>> {
   claim if succeeds {
     result.size == count and every i, row in result {
       spec mode = @fit.modes[i]
-      row.size == 7
+      row.size == (if @head.is_fitted() { 9 } else { 7 })
         and row[0] == mode.name()
         and row[2] == frequency_text(@fit.hertz(mode))
-        and are_good_dampers(self, mode, row[4..])
+        and are_good_dampers(self, mode, row[row.size - 3..])
     }
   }
 
@@ -69,18 +69,40 @@ fn Report.overtone_rows(self, count: Count) -> List<List<Text>> {
   for mode in @fit.lowest(count) {
     hertz = @fit.hertz(mode)
     ratio = @fit.ratio(mode).to_fixed(3)
-    rows.push([mode.name(), ratio, frequency_text(hertz), pitch.note(hertz)] + @damper_cells(mode))
+    var cells: List<Text> = [mode.name(), ratio, frequency_text(hertz), pitch.note(hertz)]
+    if @head.is_fitted() {
+      cells.push(pitch.signed(@fit.shift(mode)))
+      cells.push(@fit.basis(mode).name)
+    }
+
+    rows.push(cells + @damper_cells(mode))
   }
 
   rows
 }
 
+fn Report.title(self) -> Text {
+  if not @head.is_fitted() and @head.lowest is some(lowest) {
+    return "An ideal {@head.diameter} head whose lowest pitch is {frequency_text(lowest)}"
+  }
+
+  "Your {@head.diameter} head, fitted to {@fit.known.size.with_noun("known mode", "known modes")}"
+}
+
 // Lists the lowest `count` modes.
 pub fn Report.overtone_table(self, count: Count) -> Text {
-  headings: List<List<Text>> = [["Mode", "Ratio", "Frequency", "Note"] + damper_headings]
+  var columns: List<(Text, unicode.Align)> = [
+    ("Mode", :left),
+    ("Ratio", :right),
+    ("Frequency", :right),
+    ("Note", :left),
+  ]
+  if @head.is_fitted() { columns += [("Shift", :right), ("Basis", :left)] }
+  for heading in damper_headings { columns.push((heading, :right)) }
+
+  headings: List<List<Text>> = [columns.map(((heading, _)) => heading)]
   rows = headings + @overtone_rows(count)
-  "An ideal {@head.diameter} head whose lowest pitch is {frequency_text(@head.lowest)}:\n\n"
-    + unicode.format_table(rows, [:left, :right, :right, :left, :right, :right, :right])
+  "{@title()}:\n\n" + unicode.format_table(rows, columns.map(((_, side)) => side))
 }
 
 pub const explanation = """
@@ -99,6 +121,16 @@ pub const explanation = """
   on a kettledrum, the note that you hear is (1,1), well above it.
 
   """
+
+pub fn Report.fit_explanation(self) -> Text {
+  first = @fit.first_known().name()
+  """
+    "Ratio" is to {first}. "Shift" is in cents from an ideal head with that {first}.
+    A pitch "between" your known modes is surer than one "beyond" them, but a
+    misnamed mode spoils both.
+
+    """
+}
 
 test "a printed frequency is within half a percent of the true one" (
   hertz: Hertz,
