@@ -6,9 +6,9 @@ import ./overtones { Mode }
 import ./pitch
 import ./report { Report, frequency_text }
 
-// Above this many times the lowest pitch, neighboring overtones are always closer than the matching
+// Above the pitch of this ideal ratio, neighboring overtones are always closer than the matching
 // margin, so every peak is ambiguous. It's far enough below the end of the list that a peak under
-// it has all of its rivals listed.
+// it has all of its rivals listed. The limit on a fit's shifts keeps both true of a fitted head.
 const crowded_ratio = 30.0
 
 // offsets[i] is how many cents the peak is above the ith mode.
@@ -111,6 +111,10 @@ fn likely_text(results: Report, offsets: [Int], chosen: Size) -> Text {
     }
   }
 
+  if results.head.is_fitted() and results.fit.basis(modes[chosen]) is :beyond {
+    text.add("  {modes[chosen].name()} is beyond your known modes, so its pitch is less certain.\n")
+  }
+
   text
 }
 
@@ -126,7 +130,7 @@ fn no_fit_text(results: Report, offsets: [Int], nearest: Size) -> Text {
   claim result.starts_with("NO MATCH.")
 
   mode = results.fit.modes[nearest]
-  hint = if offsets[0] < 0 {
+  hint = if offsets[0] < 0 and results.fit.known.any(known => known.is_lowest()) {
     "It's below the lowest pitch that you gave, so check that pitch."
   } else {
     "It may be a shifted overtone, or come from the shell, air or hardware."
@@ -135,6 +139,19 @@ fn no_fit_text(results: Report, offsets: [Int], nearest: Size) -> Text {
   "NO MATCH. It fits no overtone within {matching.tolerance} cents.\n"
     + "  It's {cents_text(offsets[nearest])} from the nearest, {mode.name()} at "
     + "{frequency_text(results.fit.hertz(mode))}.\n  {hint}\n"
+}
+
+fn crowded_text(results: Report) -> Text {
+  claim result.starts_with("AMBIGUOUS.")
+
+  limit = if results.head.is_fitted() {
+    frequency_text(results.fit.hertz_at(crowded_ratio))
+  } else {
+    "{crowded_ratio} times the lowest pitch"
+  }
+
+  "AMBIGUOUS. It's over {limit}.\n"
+    + "  Overtones are so crowded there that several fit any peak equally well.\n"
 }
 
 // Whether the text opens with the verdict that these offsets call for.
@@ -181,9 +198,7 @@ fn verdict_text(results: Report, comparison: Comparison?) -> Text {
     candidate_rows called
   }
 
-  some(Comparison { offsets, verdict }) = comparison
-    else return "AMBIGUOUS. It's over {crowded_ratio} times the lowest pitch.\n"
-      + "  Overtones are so crowded there that several fit any peak equally well.\n"
+  some(Comparison { offsets, verdict }) = comparison else return crowded_text(results)
 
   match verdict {
     :likely(chosen) => likely_text(results, offsets, chosen)
