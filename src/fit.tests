@@ -1,3 +1,6 @@
+import random
+import ./model
+
 fn fit_to(ideal: Overtones, values: Str) -> Fit {
   Fit.new(ideal, values.words().map(word => Known.read(word) else panic("it's a known mode")))
 }
@@ -52,4 +55,31 @@ test "a fit is refused for a mode that's far past the known ones" {
 test "a line that falls below 0 Hz is refused" {
   expect fit_to(Overtones.find(), "1,1=300 2,1=202") fails :too_far(_, _)
   expect fit_to(Overtones.find(), "0,1=100 0,2=450 2,2=690 5,1=720 1,3=215") fails :no_pitch(_)
+}
+
+test "random fits and refusals agree with the model, whatever order the modes are given in" {
+  set_time_limit(120s)
+  ideal = Overtones.find()
+  modes = model.ideal_modes()
+  var rng = random.new(1), refusals = 0
+  for _ in 0..300 {
+    known = model.draw_known(edit rng, modes)
+    expected = model.fitted(modes, known) else {
+      expect Fit.new(ideal, known) fails :no_pitch(_) | :too_far(_, _)
+      refusals += 1
+      continue
+    }
+
+    fit = Fit.new(ideal, known)
+    reversed = Fit.new(ideal, known.reversed())
+    for i, row in expected {
+      mode = fit.modes[i]
+      expect mode.name() == row.name and fit.basis(mode).name == row.basis
+      expect F64(fit.shift(mode)) == row.shift and (fit.hertz(mode) / row.hertz - 1.0).abs() < 1e-7
+      expect row.basis != "known" or fit.hertz(mode) == row.hertz
+      expect reversed.modes[i] == mode and reversed.hertz(mode) == fit.hertz(mode)
+    }
+  }
+
+  expect 30 < refusals < 150
 }

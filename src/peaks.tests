@@ -1,13 +1,15 @@
 import ./fit { Fit }
-import ./head { Diameter, Head }
+import ./head { Diameter, Head, Known }
+import ./model
 import ./overtones { Overtones }
 import ./zeros { Zeros }
 
 const reference: [u8] = embed "../test/reference/zeros.txt"
 
-fn head_at(lowest: Hertz) -> Report {
+fn head_at(lowest: Hertz, values: Str = "") -> Report {
   diameter = Diameter.read("14in") else panic("it's a diameter")
-  drumhead = Head { diameter, lowest }
+  known = values.words().map(word => Known.read(word) else panic("it's a known mode"))
+  drumhead = Head { diameter, lowest, known }
   Report { head: drumhead, fit: Fit.new(Overtones.find(), drumhead.all_known()) }
 }
 
@@ -38,21 +40,32 @@ fn model_candidates(modes: [(Text, F64)], peak: F64) -> List<Text> {
 
 fn model_cents(cents: F64) -> Text { "{if cents < 0.0 { "-" } else { "+" }}{cents.abs()} cents" }
 
-test "the printed verdicts agree with a plain model, from below the lowest pitch to 30 times it" {
-  set_time_limit(120s)
-  results = head_at(100.0)
-  modes = model_modes()
+fn expect_model_verdicts(results: Report, modes: [(Text, F64)], highest: F64, beyond: [Text] = []) {
   for step in 0..=300 {
-    peak = 3000.0 / F64(1.012).powi(step)
+    peak = highest / F64(1.012).powi(step)
     expected = model_candidates(modes, peak)
     [text] = paragraphs(results, [peak]) else panic("one peak has one paragraph")
-    offered =
-      text.lines().filter(line => line.starts_with("  (")).map(line => "{line.trim().cut(' ').0}")
+    rows = text.lines().filter(line => line.starts_with("  (") and not line.contains("is beyond"))
+    offered = rows.map(line => "{line.trim().cut(' ').0}")
     expect offered.sorted() == expected
     expect text.contains("NO MATCH") == (expected.size == 0)
     expect text.contains("likely") == (expected.size == 1)
     expect text.contains("AMBIGUOUS") == (expected.size > 1)
+    expect text.contains("is beyond") == (expected.size == 1 and beyond.has(expected[0]))
   }
+}
+
+test "the printed verdicts agree with a plain model, from below the lowest pitch to 30 times it" {
+  set_time_limit(120s)
+  expect_model_verdicts(head_at(100.0), model_modes(), 3000.0)
+}
+
+test "so do those of a fitted head whose modes have swapped places" {
+  set_time_limit(120s)
+  results = head_at(110.0, "5,1=428 0,3=440 1,1=180")
+  rows = model.fitted(model.ideal_modes(), results.head.all_known()) else panic("it fits")
+  beyond = rows.filter(row => row.basis == "beyond").map(row => copy row.name)
+  expect_model_verdicts(results, rows.map(row => (copy row.name, row.hertz)), 3609.5, beyond)
 }
 
 // There's a peak at every cent around (0,1), and from (2,2) to (5,1), so each limit is met from
@@ -88,6 +101,23 @@ test "a peak below the lowest pitch puts that pitch in doubt" {
   expect paragraphs(head_at(110.0), [90.0])[0].contains("check that pitch")
 }
 
+test "a peak below a known (0,1) only puts it in doubt if it's below every other mode too" {
+  results = head_at(110.0, "1,1=95 2,1=160")
+  expect paragraphs(results, [90.0])[0].contains("check that pitch")
+  expect paragraphs(results, [103.0])[0].contains("It may be a shifted overtone")
+}
+
+test "equally near rivals and lesser fits go in fitted order" {
+  results = head_at(110.0, "2,2=408 0,3=404 5,1=397")
+  [rivals, lesser] = paragraphs(results, [406.0, 397.0]) else panic("two peaks have two paragraphs")
+  expect rivals.lines()[2..].map(line => line.words().list()[..4].join(" "))
+    == ["(0,3) 404.0 Hz +9", "(2,2) 408.0 Hz -9"]
+  expect lesser.ends_with(
+    "  It also fits (0,3), but less well, at -30 cents.\n"
+      + "  It also fits (2,2), but less well, at -47 cents.\n"
+  )
+}
+
 test "a peak among the crowded overtones is ambiguous, and none is named" {
   text = paragraphs(head_at(100.0), [each(3000.1, 20_000.0, 1e300)])[0]
   expect text.contains("AMBIGUOUS. It's over 30 times") and not text.contains("Damper")
@@ -109,6 +139,22 @@ test "the crowded overtones really are closer together than the margin" {
 test "the list reaches past every rival of the highest peak that's compared with it" {
   expect pitch.cents_above(overtones.highest_ratio, crowded_ratio)
     > matching.tolerance + matching.margin
+}
+
+// These are about the flattest and the steepest lines that the limit on shifts allows.
+test "a fitted head's overtones are crowded there too, and the list reaches past every rival" {
+  fitted = head_at(100.0, each("0,4=980 3,3=991.7", "0,4=246 3,3=361.5")).fit
+  limit = fitted.hertz_at(crowded_ratio)
+  pitches = fitted.modes.map(mode => fitted.hertz(mode))
+  var widest = 0
+  for i in 1..pitches.size {
+    if pitches[i] > limit {
+      widest = max(widest, pitch.cents_above(pitches[i], pitches[i - 1]))
+    }
+  }
+
+  expect 0 < widest < matching.margin
+  expect pitch.cents_above(pitches[733], limit) > widest + matching.margin
 }
 
 test "different peaks with one likely match bring a caution, and a repeated peak doesn't" {

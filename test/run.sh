@@ -1,6 +1,7 @@
 #!/bin/sh
 # Tests the output and exit codes of the built program, $PROGRAM. It runs in an empty folder.
 set -eu
+export LC_ALL=C
 
 # Runs a command, saves what it prints in the files out and err, and checks its exit code.
 expect_exit() {
@@ -32,6 +33,19 @@ expect_exit 0 "$PROGRAM" --diameter 1e-308mm --lowest 1e-300 1e-300 1e300
 
 expect_exit 0 "$PROGRAM" --diameter 14in --lowest 110 --count 734
 test "$(grep -c '^([0-9]*,[0-9]*) .* Hz' out)" = 734
+
+# All 20 modes that can be known, each a little sharper than the last, with every row and peak.
+known=$(
+  awk '{ for (n = 1; n < NF; n++) if ($n < 13.1) print "-k", NR - 1 "," n "=" 40 * $n ^ 1.1 }' \
+    "$(dirname "$0")/reference/zeros.txt"
+)
+expect_exit 0 "$PROGRAM" --diameter 14in $known --count 734 $(seq 20 10 20000)
+expect_text out 'fitted to 20 known modes'
+test "$(grep -c '^Peak at' out)" = 1999
+test "$(grep '^([0-9]*,[0-9]*) .* Hz' out | cut -d ' ' -f 1 | sort -u | wc -l)" -eq 734
+
+expect_exit 0 "$PROGRAM" --diameter 14in --lowest 5e299 --known 1,1=1e300 -n 734 1e-300 1e300
+expect_exit 0 "$PROGRAM" --diameter 14in --known 3,3=1e-300 1e-300 1e300
 
 expect_exit 2 "$PROGRAM" --diameter 14 --lowest 110
 expect_text err 'with its unit'

@@ -1,0 +1,28 @@
+import ./head { Diameter, Known }
+import ./model
+import ./overtones { Overtones }
+
+test "the whole fitted table agrees with the model, and has the ideal table's dampers" {
+  set_time_limit(120s)
+  ideal = Overtones.find()
+  plain = Head { diameter: Diameter.read("14in") else panic("it's a diameter"), lowest: 110.0 }
+  known = "5,1=428 0,3=440 1,1=180".words().map(word => Known.read(word) else panic("it's a mode"))
+  fitted = Head { ..plain, known }
+  plain_rows = printed_rows(plain, ideal)
+  rows = printed_rows(fitted, ideal)
+  expected = model.fitted(model.ideal_modes(), fitted.all_known()) else panic("it fits")
+  expect rows.size == 734
+  for i, mode in expected {
+    shift = "{if mode.shift < 0.0 { "-" } else { "+" }}{mode.shift.abs()}"
+    expect rows[i][..8].join(" ")
+      == "{mode.name} {mode.ratio.to_fixed(3)} {mode.hertz.to_fixed(1)} Hz "
+        + "{pitch.note(mode.hertz)} {shift} {mode.basis}"
+    expect plain_rows.any(row => row[0] == mode.name and row[6..] == rows[i][8..])
+  }
+}
+
+// The words of each row of the table.
+fn printed_rows(drumhead: Head, ideal: Overtones) -> List<List<Text>> {
+  results = Report { head: drumhead, fit: Fit.new(ideal, drumhead.all_known()) }
+  results.overtone_table(734).lines()[3..].map(line => line.words().map(word => "{word}"))
+}
