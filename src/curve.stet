@@ -1,5 +1,6 @@
 // Predicts a real head's pitch at any ideal ratio, by straight lines through the known pitches.
 import ./head { Hertz }
+import ./pitch
 
 // A known mode's ideal ratio, and the pitch that it really has.
 pub data Point { ratio: F64, hertz: Hertz }
@@ -23,7 +24,7 @@ pub fn Curve.first(self) -> Point { @points[0] }
 fn Curve.last(self) -> Point { @points[@points.size - 1] }
 
 // The pitch at this ratio of an ideal head that has the point's pitch.
-pub fn Point.in_proportion(self, ratio: F64) -> F64 { @hertz * (ratio / @ratio) }
+fn Point.in_proportion(self, ratio: F64) -> F64 { @hertz * (ratio / @ratio) }
 
 // In this form a level line gives exactly its points' pitch, so the modes on it tie.
 fn on_line(from: Point, to: Point, ratio: F64) -> F64 {
@@ -42,6 +43,11 @@ pub fn Curve.hertz(self, ratio: F64) -> F64 {
     some(earlier) => on_line(below, earlier, ratio)
     none => below.in_proportion(ratio)
   }
+}
+
+// How many cents the pitch is above this ratio's on an ideal head with the first point's pitch.
+pub fn Curve.shift(self, ratio: F64, hertz: F64) -> Int {
+  pitch.cents_above(hertz, @first().in_proportion(ratio))
 }
 
 pub fn Curve.spans(self, ratio: F64) -> Bool { @first().ratio <= ratio <= @last().ratio }

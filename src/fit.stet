@@ -31,7 +31,6 @@ pub fn Refusal.reason(self) -> Text {
 
 pub type Basis = known | between | beyond
 
-// `modes` has the overtones in order of fitted pitch.
 pub type Fit {
   pub readonly overtones: Overtones,
   pub readonly known: List<Known>,
@@ -40,6 +39,51 @@ pub type Fit {
 }
   // No overtone is skipped, counted twice or made up.
   claim is_permutation(@modes, @overtones.modes) and @modes.size == 734
+
+  // They're in order of pitch, and equal pitches are in ideal order.
+  claim every i in 1..@modes.size {
+    spec lower = fitted_hertz(@known, @curve, @overtones, @modes[i - 1])
+    spec upper = fitted_hertz(@known, @curve, @overtones, @modes[i])
+    lower < upper or (lower == upper and @modes[i - 1].zero <= @modes[i].zero)
+  }
+
+  // Each known mode is listed, and has exactly the pitch that she gave.
+  claim are_among(@known, @modes)
+  claim every given in @known {
+    every mode in @modes {
+      if has_numbers(mode, given) {
+        fitted_hertz(@known, @curve, @overtones, mode) == given.hertz
+      }
+    }
+  }
+
+  claim are_plausible(@known, @curve, @overtones)
+
+// Whether every mode has a positive pitch, and a shift of no more than an octave.
+spec fn are_plausible(known: [Known], curve: Curve, overtones: Overtones) -> Bool {
+  every mode in overtones.modes {
+    spec hertz = fitted_hertz(known, curve, overtones, mode)
+    hertz > 0.0 and -1200 <= curve.shift(overtones.ratio(mode), hertz) <= 1200
+  }
+}
+
+spec fn has_numbers(mode: Mode, given: Known) -> Bool {
+  mode.diameters == given.diameters and mode.circles == given.circles
+}
+
+spec fn are_among(known: [Known], modes: [Mode]) -> Bool {
+  every given in known {
+    any mode in modes { has_numbers(mode, given) }
+  }
+}
+
+spec fn are_all_different(known: [Known]) -> Bool {
+  every i in 0..known.size {
+    every j in 0..i {
+      known[i].diameters != known[j].diameters or known[i].circles != known[j].circles
+    }
+  }
+}
 
 fn is_mode(known: Known, mode: Mode) -> Bool {
   known.diameters == mode.diameters and known.circles == mode.circles
@@ -53,6 +97,10 @@ fn fitted_hertz(known: [Known], curve: Curve, overtones: Overtones, mode: Mode) 
 }
 
 fn plot(overtones: Overtones, known: [Known]) -> List<Point> {
+  // It refuses a mode outside the lowest 20 or one that's given twice, and nothing else.
+  claim succeeds == (are_among(known, overtones.modes[..20]) and are_all_different(known))
+  claim if succeeds { result.size == known.size }
+
   var points = List<Point>()
   for i, given in known {
     mode = overtones.lowest(knowable_count).first_where(each => is_mode(given, each))
@@ -64,24 +112,47 @@ fn plot(overtones: Overtones, known: [Known]) -> List<Point> {
   points
 }
 
+fn check_pitches(known: [Known], curve: Curve, overtones: Overtones) {
+  claim succeeds == are_plausible(known, curve, overtones)
+
+  for mode in overtones.modes {
+    hertz = fitted_hertz(known, curve, overtones, mode)
+    if not (hertz > 0.0) { fail Refusal.no_pitch(mode) }
+    shift = curve.shift(overtones.ratio(mode), hertz)
+    if shift.abs() > greatest_shift { fail Refusal.too_far(mode, shift) }
+  }
+}
+
 pub fn Fit.new(take overtones: Overtones, take known: List<Known>) -> Fit {
   require known.size > 0
 
+  claim if succeeds {
+    identical(result.known, known) and identical(result.overtones, overtones)
+  }
+
+  claim if succeeds {
+    are_among(known, overtones.modes[..20]) and are_all_different(known)
+  }
+
   curve = Curve.through(plot(overtones, known))
+  check_pitches(known, curve, overtones)
 
   // The sort is stable, so equal pitches stay in ideal order.
   modes = overtones.modes.sorted_by(mode => fitted_hertz(known, curve, overtones, mode))
-  fit = Fit { overtones, known, modes, curve }
-  for mode in fit.overtones.modes {
-    if not (fit.hertz(mode) > 0.0) { fail Refusal.no_pitch(mode) }
-    shift = fit.shift(mode)
-    if shift.abs() > greatest_shift { fail Refusal.too_far(mode, shift) }
+  prove every mode in modes { fitted_hertz(known, curve, overtones, mode) > 0.0 }
+  prove every j in 0..overtones.modes.size {
+    every i in 0..j { overtones.modes[i].zero <= overtones.modes[j].zero }
   }
 
-  fit
+  Fit { overtones, known, modes, curve }
 }
 
-pub fn Fit.hertz(self, mode: Mode) -> F64 { fitted_hertz(@known, @curve, @overtones, mode) }
+pub fn Fit.hertz(self, mode: Mode) -> F64 {
+  // The report reads the pitches that the claims on Fit are about.
+  claim identical(result, fitted_hertz(@known, @curve, @overtones, mode))
+
+  fitted_hertz(@known, @curve, @overtones, mode)
+}
 
 // The pitch that a mode with this ideal ratio would have.
 pub fn Fit.hertz_at(self, ratio: F64) -> F64 { @curve.hertz(ratio) }
@@ -89,10 +160,7 @@ pub fn Fit.hertz_at(self, ratio: F64) -> F64 { @curve.hertz(ratio) }
 // The mode's pitch as a multiple of the first known mode's.
 pub fn Fit.ratio(self, mode: Mode) -> F64 { @hertz(mode) / @curve.first().hertz }
 
-// How many cents the mode is above that of an ideal head with the first known mode's pitch.
-pub fn Fit.shift(self, mode: Mode) -> Int {
-  pitch.cents_above(@hertz(mode), @curve.first().in_proportion(@overtones.ratio(mode)))
-}
+pub fn Fit.shift(self, mode: Mode) -> Int { @curve.shift(@overtones.ratio(mode), @hertz(mode)) }
 
 pub fn Fit.basis(self, mode: Mode) -> Basis {
   if @known.any(given => is_mode(given, mode)) { return :known }

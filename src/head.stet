@@ -95,6 +95,13 @@ pub fn Head.is_fitted(self) -> Bool { not @known.is_empty() }
 
 // The lowest pitch counts as a known (0,1).
 pub fn Head.all_known(self) -> List<Known> {
+  claim result.size == @known.size + if @lowest is none { 0 } else { 1 }
+  claim identical(result[..@known.size], @known[..])
+  claim if @lowest is some(given) {
+    spec last = result[@known.size]
+    last.diameters == 0 and last.circles == 1 and last.hertz == given
+  }
+
   hertz = @lowest else return @known
   @known + [Known { diameters: 0, circles: 1, hertz }]
 }

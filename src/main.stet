@@ -43,6 +43,10 @@ spec fn is_for(results: Report, options: Options) -> Bool {
     and identical(results.fit.known, results.head.all_known())
 }
 
+proof fn joining_loses_nothing(texts: [Text]) {
+  claim every text in texts { texts.join("\n").contains(text) }
+}
+
 fn report_text(options: Options) -> Text {
   // The table and the verdicts are for her head, her count and all of her peaks.
   claim if succeeds {
@@ -62,10 +66,15 @@ fn report_text(options: Options) -> Text {
   drumhead = Head { diameter: options.diameter, lowest: options.lowest, known: options.known }
   results = Report { head: drumhead, fit: Fit.new(Overtones.find(), drumhead.all_known()) }
   var paragraphs: List<Text> = [results.overtone_table(options.count)]
-  paragraphs.append(peaks.paragraphs(results, options.peaks))
+  verdicts = peaks.paragraphs(results, options.peaks)
+  paragraphs.extend(verdicts)
   if not options.peaks.is_empty() { paragraphs.push(peaks.explanation) }
   paragraphs.push(report.explanation)
   if drumhead.is_fitted() { paragraphs.push(results.fit_explanation()) }
+  prove is_for(results, options)
+  prove every i, text in verdicts { paragraphs[i + 1] == text }
+  proof joining_loses_nothing(paragraphs)
+  prove every text in verdicts { paragraphs.join("\n").contains(text) }
   paragraphs.join("\n")
 }
 
