@@ -1,7 +1,7 @@
 # Drumhead Overtone Finder
 
-Predicts an ideal drumhead's overtones, matches them to the peaks that you've measured, and says how
-far from the center to try a damper.
+Predicts a drumhead's overtones, matches them to the peaks that you've measured, and says how far
+from the center to try a damper. The overtones are an ideal head's, or are fitted to modes you know.
 
 Build it with `stet build`, which needs a C compiler and the GNU C library. Keep tmp/main beside its
 folder, tmp/main.foreign. Give it the diameter (in, cm or mm), the lowest pitch and any peaks, in Hz:
@@ -27,9 +27,56 @@ A peak fits an overtone within 50 cents, and is ambiguous if a second one is no 
 further away. The report ends by explaining its columns. Air and the shell can shift a real drum's
 pitches by over a semitone, so **test a match with tape or a fingertip before you cut anything.**
 
+## Fitting to modes that you know
+If you can identify a few modes, give each one as `--known M,N=HZ` (or `-k`), in any order, and the
+rest are predicted from them. They have to be among an ideal head's lowest 20. `--lowest` counts as a
+known (0,1), and you can then leave it out. For a kettledrum, give the note that you hear as (1,1).
+
+    tmp/main -d 14in -l 110 -k 1,1=187.4 -k 3,1=328.3 -n 7 259.3 395.6
+
+    Your 14 in head, fitted to 3 known modes:
+
+    Mode   Ratio  Frequency  Note     Shift  Basis     Damper    Or at   Pair
+    (0,1)  1.000   110.0 Hz  A2 +0       +0  known     center        -      -
+    (1,1)  1.704   187.4 Hz  F#3 +22   +116  known    3.36 in        -    90°
+    (2,1)  2.359   259.5 Hz  C4 -14    +172  between  4.16 in        -    45°
+    (0,2)  2.552   280.7 Hz  C#4 +22   +184  between   center  4.86 in      -
+    (3,1)  2.985   328.3 Hz  E4 -7     +204  known    4.61 in        -    30°
+    (1,2)  3.304   363.4 Hz  F#4 -31   +215  beyond   1.84 in  5.32 in    90°
+    (4,1)  3.592   395.1 Hz  G4 +14    +224  beyond   4.91 in        -  22.5°
+
+    Peak at 259.3 Hz (C4 -15): likely (2,1).
+      Mode   Frequency   Peak is   Damper  Or at  Pair
+      (2,1)   259.5 Hz  -1 cents  4.16 in      -   45°
+
+    Peak at 395.6 Hz (G4 +16): likely (4,1).
+      Mode   Frequency   Peak is   Damper  Or at   Pair
+      (4,1)   395.1 Hz  +2 cents  4.91 in      -  22.5°
+      (4,1) is beyond your known modes, so its pitch is less certain.
+
+Without the fit, 259.3 Hz would be called (0,2). But **the fit is an estimate.** It draws straight
+lines through your pitches, plotted against their modes' ideal ratios. So it's surer `between` your
+modes than `beyond` them, and a misnamed mode spoils both. It's refused if any mode would have no
+positive pitch, or a shift of over an octave from ideal. A smaller mistake isn't noticed.
+
+To identify a mode, watch a spectrum while you touch the head lightly and tap it halfway to the rim:
+- **(1,1)** has one still line through the center. Rest a fingertip on the center, which stops the
+  (0,n) modes. The lowest peak that still rings is (1,1).
+- **(2,1)** has two still lines at right angles, and is the next peak up that still rings. To check,
+  rest two fingertips halfway to the rim and a quarter turn apart, and tap midway between them. That
+  stops (1,1), and leaves (2,1) ringing.
+
+**On a closed shell, leave out the (0,n) modes,** and so `--lowest` too. Trapped air raises them, and
+the fit would pass that on to the other modes.
+
+## Exit codes and limits
 It exits with 0 after a report, whatever the verdicts, 1 if the C library's values can't be trusted,
-2 for a wrong argument or a missing main.foreign, and 3 if the report couldn't be written. If the C
-library crashes, it says that the library's process ended, prints no report, and exits with 101.
+2 for a wrong argument, a refused fit or a missing main.foreign, and 3 if the report couldn't be
+written.
+
+If the C library crashes, it says that the library's process ended, prints a stack trace and no
+report, and exits with 101. If the library hangs, so does the program, until you stop it. Values that
+are wrong but plausible can pass the checks below, and give a wrong report.
 
 ## How it works
 Mode (m,n)'s frequency is proportional to the nth zero of the Bessel function of order m. The values
@@ -42,25 +89,31 @@ starting over gets no further.
 ## How sure it is
 **Proved**
 - Each zero in range that the search found becomes exactly one overtone, none is made up, and they're
-  in order of pitch. That holds of the list that the report reads. The table's rows are the first
-  `--count` of them, each with its own name and frequency.
-- Each peak's paragraph opens with its own verdict. Up to 30 times the lowest pitch, the peak is
-  compared with every overtone. It's NO MATCH exactly when none is within 50 cents, and "likely",
-  with that overtone's name, exactly when one is and every other is over 25 cents further away.
-  Anything else is AMBIGUOUS.
+  in order of pitch, with equal pitches in ideal order. That holds of the list that the report reads,
+  fitted or not. The table's rows are the first `--count` of them, each with its own name and
+  frequency.
+- Each known mode, counting `--lowest`, is in that list with exactly the pitch that you gave, whatever
+  order you gave them in.
+- A fit is only made if the known modes are all different and among the lowest 20, and every overtone
+  has a positive pitch and a shift of at most 1200 cents either way.
+- Each peak's paragraph opens with its own verdict. Up to the pitch of an ideal ratio of 30, where
+  crowding begins, the peak is compared with every overtone, at the same pitches as the table's. It's
+  NO MATCH exactly when none is within 50 cents, and "likely", with that overtone's name, exactly when
+  one is and every other is over 25 cents further away. Anything else is AMBIGUOUS.
 - The rows under a verdict are for exactly the overtones within 25 cents of the best fit, each with
   its own name, frequency and distance. They're worked out for each compared peak that fits, and no
   damper is worked out for one that fits nothing.
 - A narrowed root is inside its bracket. An order is only given up on after three searches, and the
   whole search only after it has started over.
 - Once a value from `jn` is refused or the whole search has given up, no report is printed.
-- The report is for the head and the count that you gave, and has a paragraph for every peak. It's
-  printed whole, once and with nothing else, and the exit code is 0 exactly when that worked.
+- The report is for the head, the known modes and the count that you gave, and has a paragraph for
+  every peak. It's printed whole, once and with nothing else, and the exit code is 0 exactly when that
+  worked. A refused fit gives exit code 2 and no report.
 
 The proofs stop at the cells of a table and the opening words of a paragraph, so getting the cells
 into a printed table is only tested. They take as given the code that names a mode, works out a
-frequency or a distance in cents, and reads back a printed length. They don't say that a run gives a
-report.
+frequency that you didn't give, a shift or a distance in cents, and reads back a printed length. They
+don't say that a run gives a report.
 
 **Checked on every run,** with a proof that the check can't be skipped
 - Each value that's used from `jn` is finite and in range.
@@ -70,19 +123,20 @@ report.
 - A damper's distance, as it's printed, is inside the rim. It's clear of the rim, of its mode's still
   circles and of a still center, by about a sixth of the space between two circles.
 
-A library whose values are wrong but plausible could pass these checks.
-
 **Only tested**
 - That the zeros are the true ones. All 734 are compared with mpmath's, as are the names, frequencies
   and notes that are printed for them. A printed frequency is within half a percent, however low.
+- That the predicted pitches are on the right lines, and their ratios, shifts and bases. 300 random
+  fits and refusals, and one whole printed table, are compared with a plain model's. Reversing the
+  known modes changes none of the pitches.
 - That searching again mends a rejected root, in whichever order it is, by using libraries that give
   wrong signs or shifted values.
 - That a root is only taken where the values really cross zero, and not where they jump or stay at 0.
 - That each damper is on a crest of its mode, for all 734 modes. Their printed distances are compared
   with mpmath's still circles, on heads of many sizes in each unit.
-- That every peak over 30 times the lowest pitch really is ambiguous, and that a peak under that has
-  no rival past the end of the list.
+- That every peak over where crowding begins really is ambiguous, and that a peak under that has no
+  rival past the end of the list. For fits, the flattest and steepest are tried, to the list's end.
 - Reading the arguments, working out distances in cents, laying out the tables, and the rest of the
-  wording: the nearest overtone of a NO MATCH, "also fits" and the cautions. The printed verdicts and
-  distances are compared with a plain model's.
+  wording: the nearest overtone of a NO MATCH, "also fits", "beyond" and the cautions. The printed
+  verdicts and distances are compared with a plain model's.
 - Each exit code, and the messages about the library. One test builds C code that really crashes.
