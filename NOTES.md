@@ -1,9 +1,10 @@
 # Notes
 
 ## Open questions
-- **Is a repeated `--lowest` "a mode given twice"?** It's taken not to be. As with `--diameter` and
-  `--count`, the last value is used, with or without `--known`. The alternative is to refuse it when
-  there's a `--known`.
+- **What should be printed when the nearest mark of a `--ruler` is no place for a damper?** On a 6 in
+  head marked in halves, it's the rim for 656 of the 734 modes. Rule 6 comes first, so just that
+  distance is given in decimals, as it is without `--ruler`. The alternatives are a finer fraction,
+  or a mark that's further away.
 
 ## Rules that must always hold
 1. No overtone is skipped or counted twice.
@@ -18,6 +19,8 @@
 7. Each known mode has exactly the pitch that I gave, whatever order I give them in.
 8. Fitting never skips an overtone or counts one twice, and the table is in order of fitted pitch.
 9. My peaks are judged against the same pitches that the table shows, so 4 and 5 hold of those.
+10. My ruler never changes a mode, a pitch or a verdict.
+11. Without `--ruler`, my report is exactly as it was before there was one.
 
 ## Other rules that a user would notice
 - Distances are rounded to whole cents before a peak is judged, so verdicts agree with what's printed.
@@ -32,6 +35,8 @@
 - Different peaks with the same likely match bring a caution. Neither `--lowest` nor `--known` counts
   as a peak for that.
 - `--lowest` is a known (0,1), and is listed and matched as that. It or a `--known` is needed.
+- A repeated `--lowest`, `--diameter`, `--count` or `--ruler` takes its last value. A repeated
+  `--lowest` isn't a mode given twice, even with `--known`.
 - Any `--known` gives the fitted report, even if it's only (0,1). A likely match that's `beyond` the
   known modes then says so.
 - `--known M,N=HZ` has only digits in M and N, and no spaces. HZ has the limits of `--lowest`. The mode
@@ -47,8 +52,17 @@
 - `--count` goes up to 734, which covers five octaves.
 - The diameter needs its unit, and dampers are given in that unit. It doesn't affect the pitches.
 - A diameter under 1e-308 of its unit is refused.
-- A damper is given to 0.01 in, 0.1 cm or 1 mm. On a small head it gets more decimal places, if
-  rounding would move it by over about a sixth of the space between its mode's still circles.
+- Without `--ruler`, a damper is given to 0.01 in, 0.1 cm or 1 mm. On a small head it gets more
+  decimal places, if rounding would move it by over about a sixth of the space between its mode's
+  still circles.
+- `--ruler` is exactly `1/2`, `1/4`, `1/8`, `1/16` or `1/32`, and needs a diameter in inches.
+- With `--ruler`, a damper is given at the mark nearest its exact distance, and halfway goes toward
+  the center. It's written as whole inches and a fraction in lowest terms, without a part that's
+  zero. If both are zero, which only the "Or at" of a (0,n) mode can be, it's `0 in`.
+- A mark is no place for a damper if it's off the head, or within that same sixth of a space of the
+  rim, a still circle or a still center. Nor is it if the mode moves under a tenth as much there as
+  at the exact distance, as in the quiet middle of a mode with many still lines. Any other mark is
+  used, even if it's across a still circle, or "Damper" and "Or at" then agree.
 - If the library's zeros don't come to 734 overtones, or it puts a crest next to a still circle,
   there's an error and no report.
 - An overtone's frequency is given to 0.1 Hz, or under 10 Hz to at least three digits. A known mode's
