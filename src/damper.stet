@@ -44,13 +44,18 @@ pub spec fn is_clear(zeros: Zeros, mode: Mode, from: F64, to: F64) -> Bool {
     }
 }
 
+// Whether the stretch between these fractions of the radius is a leeway from anywhere that's still.
+fn is_between_circles(mode: Mode, row: [F64], from: F64, to: F64) -> Bool {
+  room = leeway(mode)
+  to < 1.0 - room and (mode.diameters == 0 or room < from) and row.all(zero => {
+    circle = zero / mode.zero
+    to < circle - room or circle + room < from
+  })
+}
+
 // A true crest is nearly three leeways from anywhere that's still, and this asks for two.
 fn has_room(mode: Mode, row: [F64], spot: F64) -> Bool {
-  room = leeway(mode)
-  spot + room < 1.0 - room and (mode.diameters == 0 or room < spot - room) and row.all(zero => {
-    circle = zero / mode.zero
-    spot + room < circle - room or circle + room < spot - room
-  })
+  is_between_circles(mode, row, spot - leeway(mode), spot + leeway(mode))
 }
 
 pub fn Spots.find(zeros: Zeros, mode: Mode) -> Spots {
@@ -75,6 +80,20 @@ pub fn Spots.find(zeros: Zeros, mode: Mode) -> Spots {
   }
 
   Spots { strongest, outermost }
+}
+
+// How far the mode moves, at this fraction of the radius.
+fn swing(mode: Mode, spot: F64) -> F64 { bessel.value(mode.diameters, spot * mode.zero).abs() }
+
+// A mode with many still lines hardly moves over a wide middle, which has no still circle to keep
+// clear of. A leeway from a circle, every mode has more than this share of its crest's swing.
+const least_swing = 0.1
+
+// Whether a damper that belongs on this crest would still be where the mode moves, at this spot.
+pub fn can_stand_in(zeros: Zeros, mode: Mode, crest: F64, spot: F64) -> Bool {
+  0.0 <= spot
+    and is_between_circles(mode, zeros.rows[mode.diameters], spot, spot)
+    and swing(mode, spot) >= least_swing * swing(mode, crest)
 }
 
 // A mode with still lines can turn until one of them lies under a single damper. A second damper
