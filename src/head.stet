@@ -1,4 +1,5 @@
 // What the maker has measured.
+import ./ruler { Ruler }
 
 // The limits only keep a frequency's overtones within what a float holds at full precision.
 pub type Hertz = F64
@@ -31,11 +32,16 @@ pub Diameter is FromText {
   }
 }
 
+pub fn Diameter.is_in_inches(self) -> Bool { @unit is :inches }
+
+// The distance from the center to a point that's this fraction of the way to the rim.
+fn Diameter.distance(self, fraction: F64) -> F64 { fraction * @length / 2.0 }
+
 // Reads a printed distance from the center, and returns what fraction of the way to the rim it is.
 pub fn Diameter.fraction_at(self, text: Str) -> F64? {
-  (number, some(symbol)) = text.cut(' ') else return none
+  (number, some(symbol)) = text.cut_last(' ') else return none
   if symbol != @unit.symbol { return none }
-  distance = try number.to_float()
+  distance = try ruler.read_number(number)
   distance / (@length / 2.0)
 }
 
@@ -46,13 +52,12 @@ fn Diameter.reads_as(self, text: Str, fraction: F64, leeway: F64) -> Bool {
 // Past this many more decimal places than its unit has, a distance is printed with all its digits.
 const most_extra_places = 6
 
-// The distance from the center to a point that's this fraction of the way to the rim. It has more
-// decimal places than its unit does if rounding would move it by more than the leeway, which is
-// also a fraction of the radius.
+// The distance in decimals. It has more places than its unit does if rounding would move it by more
+// than the leeway, which is also a fraction of the radius.
 pub fn Diameter.distance_text(self, fraction: F64, leeway: F64) -> Text {
   claim @fraction_at(result) is some(shown) and fraction - leeway <= shown <= fraction + leeway
 
-  distance = fraction * @length / 2.0
+  distance = @distance(fraction)
   for places in @unit.places..=@unit.places + most_extra_places {
     rounded = "{distance.to_fixed(places)} {@unit.symbol}"
     if @reads_as(rounded, fraction, leeway) { return rounded }
@@ -61,6 +66,13 @@ pub fn Diameter.distance_text(self, fraction: F64, leeway: F64) -> Text {
   exact = "{distance} {@unit.symbol}"
   if not @reads_as(exact, fraction, leeway) { panic("the leeway is finer than a float") }
   exact
+}
+
+// The distance at the ruler's nearest mark, wherever that is.
+pub fn Diameter.mark_text(self, fraction: F64, marks: Ruler) -> Text {
+  require @is_in_inches()
+
+  "{marks.mark_text(@distance(fraction))} {@unit.symbol}"
 }
 
 // A mode that she has identified, and its pitch.
@@ -135,6 +147,20 @@ test "a distance only gets more decimal places when it needs them" {
   ] {
     expect Diameter.read(diameter)?.distance_text(0.981, 0.005) == expected
   }
+}
+
+test "a mark is the nearest to the exact distance, and not to its two decimal places" {
+  diameter = Diameter { length: 16.0, unit: :inches }
+  for (inches, decimals, mark) in [
+    (3.3125, "3.31 in", "3 1/4 in"),
+    (3.313, "3.31 in", "3 3/8 in"),
+    (3.437, "3.44 in", "3 3/8 in"),
+  ] {
+    expect diameter.distance_text(inches / 8.0, 0.005) == decimals
+    expect diameter.mark_text(inches / 8.0, :eighths) == mark
+  }
+
+  expect diameter.fraction_at("3 1/4 in") == 3.25 / 8.0
 }
 
 // No mode's leeway is under 0.5 / 77.

@@ -1,4 +1,4 @@
-// drumhead --diameter LENGTH [--lowest HZ] [--known M,N=HZ]... [PEAK...]
+// drumhead --diameter LENGTH [--lowest HZ] [--known M,N=HZ]... [--ruler MARK] [PEAK...]
 //
 // Prints a drumhead's overtones, the likely match for each peak, and where to damp it.
 import cli
@@ -11,6 +11,7 @@ import ./head { Diameter, Head, Hertz, Known }
 import ./overtones { Count, Overtones }
 import ./peaks
 import ./report { Report }
+import ./ruler { Ruler }
 import ./zeros
 
 // Nothing uses a value from the C library that hasn't been checked.
@@ -26,14 +27,18 @@ data Options {
   lowest: Hertz?,      // its lowest pitch, in hertz, which is mode (0,1)
   known: List<Known>,  // a mode that you've identified and its pitch, such as 1,1=187.4
   count: Count = 12,   // how many modes to list
-} where lowest is not none or not known.is_empty(), "--lowest is needed, unless you give --known"
+  ruler: Ruler?,       // give dampers at your inch ruler's marks: 1/2, 1/4, 1/8, 1/16 or 1/32
+}
+  where lowest is not none or not known.is_empty(), "--lowest is needed, unless you give --known",
+    ruler is none or diameter.is_in_inches(), "--ruler needs a diameter in inches"
 
 Options is cli.Cli {
   peaks as "PEAK",
   diameter as "-d --diameter LENGTH",
   lowest as "-l --lowest HZ",
   known as "-k --known M,N=HZ",
-  count as "-n --count N"
+  count as "-n --count N",
+  ruler as "-r --ruler MARK"
 }
 
 spec fn is_for(results: Report, options: Options) -> Bool {
@@ -64,7 +69,8 @@ fn report_text(options: Options) -> Text {
   }
 
   drumhead = Head { diameter: options.diameter, lowest: options.lowest, known: options.known }
-  results = Report { head: drumhead, fit: Fit.new(Overtones.find(), drumhead.all_known()) }
+  fitted = Fit.new(Overtones.find(), drumhead.all_known())
+  results = Report { head: drumhead, fit: fitted, ruler: options.ruler }
   var paragraphs: List<Text> = [results.overtone_table(options.count)]
   verdicts = peaks.paragraphs(results, options.peaks)
   paragraphs.extend(verdicts)

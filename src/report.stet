@@ -6,8 +6,9 @@ import ./fit { Fit }
 import ./head { Head, Hertz }
 import ./overtones { Count, Mode }
 import ./pitch
+import ./ruler { Ruler }
 
-pub data Report { head: Head, fit: Fit }
+pub data Report { head: Head, fit: Fit, ruler: Ruler? = none }
 
 // Gives a tenth of a hertz, or more decimal places if it takes that to show three digits.
 pub fn frequency_text(hertz: F64) -> Text {
@@ -37,7 +38,14 @@ pub spec fn are_good_dampers(results: Report, mode: Mode, cells: [Text]) -> Bool
     and (if mode.circles == 1 { cells[1] == "-" } else { is_good_spot(results, mode, cells[1]) })
 }
 
+// Gives her ruler's nearest mark, or decimals if she has no ruler or a damper wouldn't work there.
 fn Report.spot_text(self, mode: Mode, spot: F64) -> Text {
+  if @ruler is some(marks) {
+    mark = @head.diameter.mark_text(spot, marks)
+    shown = @head.diameter.fraction_at(mark) else panic("a mark can be read back")
+    if damper.can_stand_in(@fit.overtones.zeros, mode, spot, shown) { return mark }
+  }
+
   @head.diameter.distance_text(spot, damper.leeway(mode))
 }
 
