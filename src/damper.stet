@@ -65,6 +65,8 @@ pub fn Spots.find(zeros: Zeros, mode: Mode) -> Spots {
     }
   }
 
+  claim if succeeds { bessel.value never failed }
+
   order = mode.diameters
   row = zeros.rows[order]
   strongest = crest_before(order, row, 0) / mode.zero
@@ -91,6 +93,20 @@ const least_swing = 0.1
 
 // Whether a damper that belongs on this crest would still be where the mode moves, at this spot.
 pub fn can_stand_in(zeros: Zeros, mode: Mode, crest: F64, spot: F64) -> Bool {
+  require mode.zero > 0.0
+
+  claim if succeeds and result { is_clear(zeros, mode, spot, spot) }
+  claim if succeeds { bessel.value never failed }
+
+  // A spot that's clear is only turned down for how little the mode moves there.
+  claim if succeeds and 0.0 <= spot and is_clear(zeros, mode, spot, spot) {
+    any swing(_, at) returned there {
+      identical(at, spot) and any swing(_, peak) returned most {
+        identical(peak, crest) and result == (there >= 0.1 * most)
+      }
+    }
+  }
+
   0.0 <= spot
     and is_between_circles(mode, zeros.rows[mode.diameters], spot, spot)
     and swing(mode, spot) >= least_swing * swing(mode, crest)

@@ -45,6 +45,7 @@ spec fn is_for(results: Report, options: Options) -> Bool {
   identical(results.head.diameter, options.diameter)
     and identical(results.head.lowest, options.lowest)
     and identical(results.head.known, options.known)
+    and results.ruler == options.ruler
     and identical(results.fit.known, results.head.all_known())
 }
 
@@ -67,6 +68,8 @@ fn report_text(options: Options) -> Text {
         and every text in texts { result.contains(text) }
     }
   }
+
+  claim if succeeds { bessel.value never failed and zeros.Zeros.find never failed }
 
   drumhead = Head { diameter: options.diameter, lowest: options.lowest, known: options.known }
   fitted = Fit.new(Overtones.find(), drumhead.all_known())

@@ -40,6 +40,21 @@ pub spec fn are_good_dampers(results: Report, mode: Mode, cells: [Text]) -> Bool
 
 // Gives her ruler's nearest mark, or decimals if she has no ruler or a damper wouldn't work there.
 fn Report.spot_text(self, mode: Mode, spot: F64) -> Text {
+  claim if succeeds { bessel.value never failed }
+
+  // The distance is at the nearest mark exactly when that can stand in for the spot.
+  spec decimals = @head.diameter.distance_text(spot, damper.leeway(mode))
+  claim if @ruler is none { succeeds and result == decimals }
+  claim if succeeds and @ruler is some(marks) {
+    spec mark = @head.diameter.mark_text(spot, marks)
+    any damper.can_stand_in(_, asked, crest, shown) returned is_usable {
+      identical(asked, mode)
+        and identical(crest, spot)
+        and identical(@head.diameter.fraction_at(mark), some(shown))
+        and result == if is_usable { mark } else { decimals }
+    }
+  }
+
   if @ruler is some(marks) {
     mark = @head.diameter.mark_text(spot, marks)
     shown = @head.diameter.fraction_at(mark) else panic("a mark can be read back")

@@ -20,6 +20,8 @@ pub Ruler is FromText {
 
 // Halfway goes to the lower mark. Only the part of an inch is scaled, so that nothing overflows.
 fn Ruler.nearest_mark(self, inches: F64) -> F64 {
+  claim if 0.0 <= inches <= 1e6 { (result - inches).abs() <= 0.5 / F64(@marks_per_inch) + 1e-8 }
+
   whole = inches.floor()
   per_inch = F64(@marks_per_inch)
   whole + ((inches - whole) * per_inch - 0.5).ceil() / per_inch
