@@ -2,7 +2,7 @@
 
 ## Open questions
 - **What should be printed when the nearest mark of a `--ruler` is no place for a damper?** On a 6 in
-  head marked in halves, it's the rim for 656 of the 734 modes. Rule 6 comes first, so just that
+  head with a ruler in halves, it's the rim for 656 of the 734 modes. Rule 6 comes first, so just that
   distance is given in decimals, as it is without `--ruler`. The alternatives are a finer fraction,
   or a mark that's further away.
 

@@ -69,6 +69,31 @@ To identify a mode, watch a spectrum while you touch the head lightly and tap it
 **On a closed shell, leave out the (0,n) modes,** and so `--lowest` too. Trapped air raises them, and
 the fit would pass that on to the other modes.
 
+## Using an inch ruler
+Say how your ruler is marked with `--ruler` (or `-r`): `1/2`, `1/4`, `1/8`, `1/16` or `1/32`. Dampers
+are then given at the nearest mark, whether or not the head is fitted. The diameter has to be in
+inches.
+
+    tmp/main -d 14in -l 110 --ruler 1/8 -n 4 399
+
+    An ideal 14 in head whose lowest pitch is 110.0 Hz:
+
+    Mode   Ratio  Frequency  Note       Damper     Or at  Pair
+    (0,1)  1.000   110.0 Hz  A2 +0      center         -     -
+    (1,1)  1.593   175.3 Hz  F3 +6    3 3/8 in         -   90°
+    (2,1)  2.136   234.9 Hz  A#3 +14  4 1/8 in         -   45°
+    (0,2)  2.295   252.5 Hz  B3 +39     center  4 7/8 in     -
+
+    Peak at 399 Hz (G4 +31): AMBIGUOUS. It fits 2 overtones about equally well.
+      Mode   Frequency    Peak is    Damper     Or at  Pair
+      (5,1)   401.2 Hz  -10 cents  5 1/8 in         -   18°
+      (0,3)   395.8 Hz  +14 cents    center  5 5/8 in     -
+
+**A distance that's still in decimals falls between your marks, and shouldn't be rounded.** Its
+nearest mark is off the head, or too near where that overtone is still. On a 6 in head with a ruler in
+halves, (1,6)'s "Or at" stays 2.76 in, since 3 in is the rim. It happens with coarse rulers, small
+heads and high modes.
+
 ## Exit codes and limits
 It exits with 0 after a report, whatever the verdicts, 1 if the C library's values can't be trusted,
 2 for a wrong argument, a refused fit or a missing main.foreign, and 3 if the report couldn't be
@@ -103,25 +128,31 @@ starting over gets no further.
 - The rows under a verdict are for exactly the overtones within 25 cents of the best fit, each with
   its own name, frequency and distance. They're worked out for each compared peak that fits, and no
   damper is worked out for one that fits nothing.
+- Those hold with any ruler or none: the names, frequencies and verdicts come from the fit alone.
+- Without `--ruler`, a distance is in decimals. With it, it's the ruler's mark if that passes the check
+  on dampers below and the mode moves at least a tenth as much there as at its crest. Otherwise it's
+  the same decimals. Up to a million inches, rounding to a mark moves a distance by at most half a
+  space, give or take 1e-8 in.
 - A narrowed root is inside its bracket. An order is only given up on after three searches, and the
   whole search only after it has started over.
 - Once a value from `jn` is refused or the whole search has given up, no report is printed.
-- The report is for the head, the known modes and the count that you gave, and has a paragraph for
-  every peak. It's printed whole, once and with nothing else, and the exit code is 0 exactly when that
-  worked. A refused fit gives exit code 2 and no report.
+- The report is for the head, the known modes, the ruler and the count that you gave, and has a
+  paragraph for every peak. It's printed whole, once and with nothing else, and the exit code is 0
+  exactly when that worked. A refused fit gives exit code 2 and no report.
 
 The proofs stop at the cells of a table and the opening words of a paragraph, so getting the cells
 into a printed table is only tested. They take as given the code that names a mode, works out a
-frequency that you didn't give, a shift or a distance in cents, and reads back a printed length. They
-don't say that a run gives a report.
+frequency that you didn't give, a shift, a distance in cents or how far a mode moves, and writes or
+reads back a length. They don't say that a run gives a report.
 
 **Checked on every run,** with a proof that the check can't be skipped
 - Each value that's used from `jn` is finite and in range.
 - The zeros of neighboring orders interlace, each order's zeros go past the end of the range, and
   order 0's lie where theory puts them.
 - There are exactly 734 overtones, so there are enough for any `--count`.
-- A damper's distance, as it's printed, is inside the rim. It's clear of the rim, of its mode's still
-  circles and of a still center, by about a sixth of the space between two circles.
+- A damper's distance, as it's printed in decimals or as a mark, is inside the rim. It's clear of the
+  rim, of its mode's still circles and of a still center, by about a sixth of the space between two
+  circles.
 
 **Only tested**
 - That the zeros are the true ones. All 734 are compared with mpmath's, as are the names, frequencies
@@ -134,6 +165,9 @@ don't say that a run gives a report.
 - That a root is only taken where the values really cross zero, and not where they jump or stay at 0.
 - That each damper is on a crest of its mode, for all 734 modes. Their printed distances are compared
   with mpmath's still circles, on heads of many sizes in each unit.
+- That a printed mark is on the ruler, is the nearest, goes toward the center at halfway and is in
+  lowest terms, and that a ruler changes nothing else in a report. Whole reports of 734 modes are
+  compared with a plain model's, for seven heads and each ruler on at least one.
 - That every peak over where crowding begins really is ambiguous, and that a peak under that has no
   rival past the end of the list. For fits, the flattest and steepest are tried, to the list's end.
 - Reading the arguments, working out distances in cents, laying out the tables, and the rest of the
