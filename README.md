@@ -113,37 +113,37 @@ starting over gets no further.
 
 ## How sure it is
 **Proved**
-- Each zero in range that the search found becomes exactly one overtone, none is made up, and they're
-  in order of pitch, with equal pitches in ideal order. That holds of the list that the report reads,
-  fitted or not. The table's rows are the first `--count` of them, each with its own name and
-  frequency.
-- Each known mode, counting `--lowest`, is in that list with exactly the pitch that you gave, whatever
-  order you gave them in.
+- No overtone that the search found in range is skipped or counted twice, and none is made up. Fitted
+  or not, they're in order of pitch, and equal pitches are in ideal order.
+- The table's rows are the lowest overtones, in that order, each with its own name and frequency.
+- Each known mode, counting `--lowest`, has exactly the pitch that you gave, in whatever order.
 - A fit is only made if the known modes are all different and among the lowest 20, and every overtone
   has a positive pitch and a shift of at most 1200 cents either way.
-- Each peak's paragraph opens with its own verdict. Up to the pitch of an ideal ratio of 30, where
-  crowding begins, the peak is compared with every overtone, at the same pitches as the table's. It's
-  NO MATCH exactly when none is within 50 cents, and "likely", with that overtone's name, exactly when
-  one is and every other is over 25 cents further away. Anything else is AMBIGUOUS.
-- The rows under a verdict are for exactly the overtones within 25 cents of the best fit, each with
-  its own name, frequency and distance. They're worked out for each compared peak that fits, and no
-  damper is worked out for one that fits nothing.
-- Those hold with any ruler or none: the names, frequencies and verdicts come from the fit alone.
-- Without `--ruler`, a distance is in decimals. With it, it's the ruler's mark if that passes the check
-  on dampers below and the mode moves at least a tenth as much there as at its crest. Otherwise it's
-  the same decimals. Up to a million inches, rounding to a mark moves a distance by at most half a
-  space, give or take 1e-8 in.
+- Each peak gets its own verdict, from the same pitches as the table's, whatever your ruler:
+  - NO MATCH, if no overtone is within 50 cents. You aren't given a damper for it.
+  - "likely", with the overtone's name, if one is within 50 cents and every other is over 25 cents
+    further away.
+  - AMBIGUOUS otherwise, and always where overtones are crowded. That's above 30 times an ideal
+    head's lowest pitch, or the fitted pitch for that ratio.
+- Below the crowding, a peak that fits has a row for each overtone within 25 cents of its best fit, and
+  for no other. Each row has its own overtone's name, frequency and cents.
 - A narrowed root is inside its bracket. An order is only given up on after three searches, and the
   whole search only after it has started over.
-- Once a value from `jn` is refused or the whole search has given up, no report is printed.
-- The report is for the head, the known modes, the ruler and the count that you gave, and has a
-  paragraph for every peak. It's printed whole, once and with nothing else, and the exit code is 0
-  exactly when that worked. A refused fit gives exit code 2 and no report.
+- If a value from `jn` is refused, or the search gives up, there's no report. A refused fit gives exit
+  code 2 and no report.
+- A report is for your head and known modes, and has a paragraph for every peak. It's printed whole,
+  once and with nothing else, and the exit code is 0 exactly when that worked.
 
-The proofs stop at the cells of a table and the opening words of a paragraph, so getting the cells
-into a printed table is only tested. They take as given the code that names a mode, works out a
-frequency that you didn't give, a shift, a distance in cents or how far a mode moves, and writes or
-reads back a length. They don't say that a run gives a report.
+**Partly proved**
+- With `--ruler`, a damper is at the nearest mark, unless that fails the check on dampers below, or
+  the mode moves under a tenth as much there as at its crest. Then it's in decimals, as it is without
+  a ruler. The choice between a mark and decimals is proved. That the mark is the nearest, and that the
+  report uses that choice, are only tested.
+
+**Where the proofs stop.** They start from your arguments as the program read them, and end at a
+table's cells and a paragraph's opening words. They trust the code that names a mode, writes a number
+or reads one back, and works out a predicted pitch, a shift, cents or how far a mode moves. All of that
+is only tested. They also don't promise that a run gives a report.
 
 **Checked on every run,** with a proof that the check can't be skipped
 - Each value that's used from `jn` is finite and in range.
@@ -151,8 +151,8 @@ reads back a length. They don't say that a run gives a report.
   order 0's lie where theory puts them.
 - There are exactly 734 overtones, so there are enough for any `--count`.
 - A damper's distance, as it's printed in decimals or as a mark, is inside the rim. It's clear of the
-  rim, of its mode's still circles and of a still center, by about a sixth of the space between two
-  circles.
+  rim, of its mode's still circles and of a still center, by a twelfth to a sixth of the space between
+  two circles.
 
 **Only tested**
 - That the zeros are the true ones. All 734 are compared with mpmath's, as are the names, frequencies
@@ -170,7 +170,7 @@ reads back a length. They don't say that a run gives a report.
   compared with a plain model's, for seven heads and each ruler on at least one.
 - That every peak over where crowding begins really is ambiguous, and that a peak under that has no
   rival past the end of the list. For fits, the flattest and steepest are tried, to the list's end.
-- Reading the arguments, working out distances in cents, laying out the tables, and the rest of the
-  wording: the nearest overtone of a NO MATCH, "also fits", "beyond" and the cautions. The printed
-  verdicts and distances are compared with a plain model's.
+- Reading the arguments, working out distances in cents, laying out the tables with `--count` rows,
+  and the rest of the wording: the nearest overtone of a NO MATCH, "also fits", "beyond" and the
+  cautions. The printed verdicts and distances are compared with a plain model's.
 - Each exit code, and the messages about the library. One test builds C code that really crashes.
