@@ -20,8 +20,8 @@ The program does what README.md and NOTES.md say in each of these.
 1. **A misnamed mode gives a confident wrong match.** `-d 14in -l 110 -k 2,1=175.3 234.9` gives an
    ideal head's (1,1) as (2,1), which is only one mode out. It's accepted with a shift of -507 cents,
    and the peak, which is the true (2,1), is "likely (4,1)" at +7 cents. Her only warnings are the
-   "beyond" line and the closing paragraph, which a good fit gets too. Should a shift that's far over
-   README.md's 100 to 200 cents bring a caution?
+   "beyond" line and the closing paragraph, which a good fit gets too. Should a shift of several
+   semitones bring a caution?
 2. **A coarse ruler can give a weak spot, while the report says that the mode "moves most" there.**
    With `-d 6in -l 110 -r 1/2 -n 734`, (9,10)'s damper is `1/2 in` for 0.73 in, where it moves 24% as
    much. (3,12)'s is `1/2 in` for 0.30 in, which is across a still circle. A tenth is allowed, so she
@@ -39,6 +39,7 @@ every check, and puts (1,1) at 168.5 Hz for 175.3 Hz, but the owner has accepted
 ### What's called proved
 A scratch copy still proved all 95 claims with these four slips in it at once: "Damper" ignored the
 ruler and gave the outermost crest, every mark was an inch too far, the table stopped at 100 rows, and
-the diameter was read as double. README.md called the ruler's marks and the count proved, and never
-said that the claims start from the arguments as they were read. Also, a damper's margin is a sixth of
-the space between still circles only where they're closest, and a twelfth where they're widest.
+the diameter was read as double. README.md called the ruler's marks and the count proved, and now says
+which parts are. It already listed reading the arguments as only tested. Also, a damper's margin is a
+sixth of the space between still circles only where they're closest, and a twelfth where they're
+widest.
