@@ -295,6 +295,68 @@ test "modes with equal pitches go in ideal order, and neither is likely" with sc
   expect_fitted_report("-d 14in -k 0,2=260 -k 2,1=260 -n 5 260", opening, "(2,1)")
 }
 
+test "a known mode with an unusual shift brings a caution" with scenarios {
+  opening = """
+    Your 14 in head, fitted to 2 known modes:
+
+    Mode   Ratio  Frequency  Note    Shift  Basis     Damper  Or at  Pair
+    (0,1)  1.000   110.0 Hz  A2 +0      +0  known     center      -     -
+    (1,1)  1.310   144.1 Hz  D3 -32   -339  between  3.36 in      -   90°
+    (2,1)  1.594   175.3 Hz  F3 +7    -507  known    4.16 in      -   45°
+
+    CAUTION: your (2,1) has a shift of -507 cents, which is unusual.
+      Check the names of all your known modes before you trust this fit.
+      On a closed shell, leave out --lowest and every other (0,n) mode.
+
+    Peak at 234.9 Hz (A#3 +13): likely (4,1).
+      Mode   Frequency   Peak is   Damper  Or at   Pair
+      (4,1)   234.0 Hz  +7 cents  4.91 in      -  22.5°
+      (4,1) is beyond your known modes, so its pitch is less certain.
+
+    """
+  expect_fitted_report("-d 14in -l 110 -k 2,1=175.3 -n 3 234.9", opening, "(0,1)")
+}
+
+test "shifts of -200 and +500 cents aren't unusual" with scenarios {
+  opening = """
+    Your 14 in head, fitted to 3 known modes:
+
+    Mode   Ratio  Frequency  Note    Shift  Basis     Damper    Or at   Pair
+    (0,1)  1.000   110.0 Hz  A2 +0      +0  known     center        -      -
+    (1,1)  1.419   156.1 Hz  D#3 +6   -200  known    3.36 in        -    90°
+    (2,1)  2.330   256.3 Hz  C4 -36   +151  between  4.16 in        -    45°
+    (0,2)  2.599   285.8 Hz  D4 -47   +215  between   center  4.86 in      -
+    (3,1)  3.199   351.9 Hz  F4 +13   +324  between  4.61 in        -    30°
+    (1,2)  3.643   400.7 Hz  G4 +38   +385  between  1.84 in  5.32 in    90°
+    (4,1)  4.043   444.8 Hz  A4 +19   +429  between  4.91 in        -  22.5°
+    (2,2)  4.622   508.4 Hz  C5 -50   +481  between  2.54 in  5.58 in    45°
+    (0,3)  4.787   526.6 Hz  C5 +11   +494  between   center  5.67 in      -
+    (5,1)  4.870   535.7 Hz  C5 +41   +500  known    5.12 in        -    18°
+
+    """
+  with_tool(() => {
+    expect run_command("-d 14in -l 110 -k 1,1=156.12 -k 5,1=535.66 -n 10")
+      == CommandResult { stdout: "{opening}\n{fitted_closing("(0,1)")}" }
+  })
+}
+
+test "the caution is for the first unusual mode, even if it isn't listed" with scenarios {
+  opening = """
+    Your 26 in head, fitted to 3 known modes:
+
+    Mode   Ratio  Frequency  Note     Shift  Basis   Damper  Or at  Pair
+    (0,1)  0.628    94.1 Hz  F#2 +30     +0  beyond  center      -     -
+
+    CAUTION: your (2,1) has a shift of +501 cents, which is unusual.
+      Check the names of all your known modes before you trust this fit.
+
+    """
+  with_tool(() => {
+    expect run_command("-d 26in -k 5,1=485.61 -k 2,1=268.52 -k 1,1=150 -n 1")
+      == CommandResult { stdout: "{opening}\n{fitted_closing("(1,1)")}" }
+  })
+}
+
 test "known modes that make no sense are refused" with scenarios {
   set_time_limit(120s)
   with_tool(() => {
