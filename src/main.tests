@@ -1,8 +1,10 @@
 // These tests run the real main, with the real C library, on a simulated machine.
+import random
 import system { FakeEnv, FakeLog, FakeStdout }
 import server/scenarios { CommandResult, run_command }
 import ./bessel { Libm }
 import ./fakes { Shifted }
+import ./model
 
 fn with_tool(scene: fn()) { scenarios.run(main, autostart: false, scene) }
 
@@ -355,6 +357,46 @@ test "the caution is for the first unusual mode, even if it isn't listed" with s
     expect run_command("-d 26in -k 5,1=485.61 -k 2,1=268.52 -k 1,1=150 -n 1")
       == CommandResult { stdout: "{opening}\n{fitted_closing("(1,1)")}" }
   })
+}
+
+// Options for a random fit, with a peak at one of its known pitches. Any (0,1) may be --lowest.
+fn draw_options(edit rng: random.Rng, known: [Known]) -> Options {
+  uses_lowest = known.size > 1 and rng.below(2) == 0
+  Options {
+    peaks: [known[0].hertz],
+    diameter: Diameter.read("14in") else panic("it's a diameter"),
+    lowest: known.first_where(given => uses_lowest and given.is_lowest())?.hertz,
+    known: known.filter(given => not (uses_lowest and given.is_lowest())),
+    count: 1 + rng.below(4),
+    ruler: none,
+  }
+}
+
+test "a random fit gets the model's caution, and the rest of its report is unchanged" {
+  set_time_limit(120s)
+  ideal = Overtones.find()
+  modes = model.ideal_modes()
+  var rng = random.new(2), cautioned = 0, uncautioned = 0
+  for _ in 0..60 {
+    known = model.draw_known(edit rng, modes)
+    rows = model.fitted(modes, known) else continue
+    options = draw_options(edit rng, known)
+    drumhead = Head { diameter: options.diameter, lowest: options.lowest, known: options.known }
+    results = Report { head: drumhead, fit: Fit.new(ideal, known) }
+    var expected: List<Text> = [results.overtone_table(options.count)]
+    if model.caution(rows) is some(caution) {
+      expected.push(caution)
+      cautioned += 1
+    } else {
+      uncautioned += 1
+    }
+
+    expected += peaks.paragraphs(results, options.peaks)
+    expected += [peaks.explanation, report.explanation, results.fit_explanation()]
+    expect report_text(options) == expected.join("\n")
+  }
+
+  expect cautioned >= 10 and uncautioned >= 10
 }
 
 test "known modes that make no sense are refused" with scenarios {

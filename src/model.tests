@@ -67,6 +67,20 @@ pub fn fitted(modes: [Ideal], known: [Known]) -> List<Fitted>? {
   rows.sorted_by(row => row.hertz)
 }
 
+// The paragraph that should follow the table of these rows, if any should.
+pub fn caution(rows: [Fitted]) -> Text? {
+  known = rows.filter(row => row.basis == "known")
+  odd = try known.first_where(row => row.shift < -200.0 or row.shift > 500.0)
+  shift = "{if odd.shift > 0.0 { "+" } else { "" }}{odd.shift}"
+  var text = "CAUTION: your {odd.name} has a shift of {shift} cents, which is unusual.\n"
+  text.add("  Check the names of all your known modes before you trust this fit.\n")
+  if known.any(row => row.name.starts_with("(0,")) {
+    text.add("  On a closed shell, leave out --lowest and every other (0,n) mode.\n")
+  }
+
+  text
+}
+
 // Draws from 1 to 20 different modes, in any order, with pitches that may be far from ideal.
 pub fn draw_known(edit rng: random.Rng, modes: [Ideal]) -> List<Known> {
   var left = copy modes[..20], known = List<Known>()
