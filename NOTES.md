@@ -20,7 +20,8 @@
 8. Fitting never skips an overtone or counts one twice, and the table is in order of fitted pitch.
 9. My peaks are judged against the same pitches that the table shows, so 4 and 5 hold of those.
 10. My ruler never changes a mode, a pitch or a verdict.
-11. Without `--ruler`, my report is exactly as it was before there was one.
+11. Without `--ruler`, my report is exactly as it would be if there were no such option.
+12. A caution never changes a mode, a pitch, a verdict or the exit code.
 
 ## Other rules that a user would notice
 - Distances are rounded to whole cents before a peak is judged, so verdicts agree with what's printed.
@@ -48,6 +49,8 @@
 - Modes with equal fitted pitches, before rounding, go in ideal order.
 - A fit is refused if any of the 734 modes, listed or not, has no positive pitch or a shift of over
   1200 cents either way. Shifts are rounded to whole cents first.
+- The caution about an unusual shift is given once, for the first such known mode in the table's
+  order, listed or not. It goes by whole cents, so -200 and +500 bring none.
 - A mode and its turned twin have one pitch, so they're one overtone.
 - `--count` goes up to 734, which covers five octaves.
 - The diameter needs its unit, and dampers are given in that unit. It doesn't affect the pitches.

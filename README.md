@@ -57,7 +57,19 @@ known (0,1), and you can then leave it out. For a kettledrum, give the note that
 Without the fit, 259.3 Hz would be called (0,2). But **the fit is an estimate.** It draws straight
 lines through your pitches, plotted against their modes' ideal ratios. So it's surer `between` your
 modes than `beyond` them, and a misnamed mode spoils both. It's refused if any mode would have no
-positive pitch, or a shift of over an octave from ideal. A smaller mistake isn't noticed.
+positive pitch, or a shift of over an octave from ideal.
+
+If a known mode's shift is under -200 cents or over +500, a caution follows the table. Here (1,1)'s
+pitch was given as (2,1), with `-d 14in -l 110 -k 2,1=175.3`:
+
+    CAUTION: your (2,1) has a shift of -507 cents, which is unusual.
+      Check the names of all your known modes before you trust this fit.
+      On a closed shell, leave out --lowest and every other (0,n) mode.
+
+**Having no caution doesn't show that your names are right.** It misses a mistake that leaves every
+shift in that range, such as giving (2,1)'s pitch as (0,2), which is only -125 cents. It misses names
+that are all out by about the same interval, since shifts are measured from your first known mode. So it
+never questions a single known mode. And it can question right names, on a drum that's far from ideal.
 
 To identify a mode, watch a spectrum while you touch the head lightly and tap it halfway to the rim:
 - **(1,1)** has one still line through the center. Rest a fingertip on the center, which stops the

@@ -11,6 +11,13 @@ const knowable_count = 20
 // A shift of over this many cents, either way, is more likely from a misnamed mode than from air.
 const greatest_shift = 1200
 
+// A known mode's shift is usually within these cents. Outside them it may be misnamed.
+const least_usual_shift = -200
+const greatest_usual_shift = 500
+
+// A (0,n) mode that trapped air has raised can make the right names look wrong.
+pub const closed_shell_advice = "On a closed shell, leave out --lowest and every other (0,n) mode."
+
 pub type Refusal =
   | not_knowable(Known)
   | repeated(Known)
@@ -170,6 +177,13 @@ pub fn Fit.basis(self, mode: Mode) -> Basis {
 // The known mode with the least ideal ratio, which needn't have the lowest pitch.
 pub fn Fit.first_known(self) -> Mode {
   @overtones.modes.first_where(mode => @basis(mode) is :known) else panic("a fit has a known mode")
+}
+
+// The first known mode, in order of pitch, whose shift is unusual.
+pub fn Fit.first_unusual(self) -> Mode? {
+  @modes.first_where(mode => {
+    @basis(mode) is :known and not (least_usual_shift <= @shift(mode) <= greatest_usual_shift)
+  })
 }
 
 pub fn Fit.lowest(self, count: Count) -> [Mode] {

@@ -118,6 +118,9 @@ pub fn Head.all_known(self) -> List<Known> {
   @known + [Known { diameters: 0, circles: 1, hertz }]
 }
 
+// Whether she knows a (0,n) mode, which is the kind that's raised by air in a closed shell.
+pub fn Head.knows_order_zero(self) -> Bool { @all_known().any(given => given.diameters == 0) }
+
 test "a diameter is a positive length with a unit" {
   expect Diameter.read("14in") == Diameter { length: 14.0, unit: :inches }
   expect Diameter.read("35.5 cm") == Diameter { length: 35.5, unit: :centimeters }

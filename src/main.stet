@@ -75,6 +75,7 @@ fn report_text(options: Options) -> Text {
   fitted = Fit.new(Overtones.find(), drumhead.all_known())
   results = Report { head: drumhead, fit: fitted, ruler: options.ruler }
   var paragraphs: List<Text> = [results.overtone_table(options.count)]
+  if results.fit_caution() is some(caution) { paragraphs.push(caution) }
   verdicts = peaks.paragraphs(results, options.peaks)
   paragraphs.extend(verdicts)
   if not options.peaks.is_empty() { paragraphs.push(peaks.explanation) }

@@ -3,7 +3,7 @@ import random
 import system { FakeEnv, FakeLog, FakeStdout }
 import server/scenarios { CommandResult, run_command }
 import ./bessel { Libm }
-import ./fakes { Shifted }
+import ./fakes { Cached, Shifted }
 import ./model
 
 fn with_tool(scene: fn()) { scenarios.run(main, autostart: false, scene) }
@@ -372,12 +372,13 @@ fn draw_options(edit rng: random.Rng, known: [Known]) -> Options {
   }
 }
 
-test "a random fit gets the model's caution, and the rest of its report is unchanged" {
+test "a random fit gets the model's caution, and the rest of its report is unchanged"
+    with Libm = Cached {} {
   set_time_limit(120s)
   ideal = Overtones.find()
   modes = model.ideal_modes()
   var rng = random.new(2), cautioned = 0, uncautioned = 0
-  for _ in 0..60 {
+  for _ in 0..200 {
     known = model.draw_known(edit rng, modes)
     rows = model.fitted(modes, known) else continue
     options = draw_options(edit rng, known)

@@ -128,6 +128,16 @@ pub fn Report.overtone_table(self, count: Count) -> Text {
   "{@title()}:\n\n" + unicode.format_table(rows, columns.map(((_, side)) => side))
 }
 
+// Questions the fit, if a known mode has an unusual shift.
+pub fn Report.fit_caution(self) -> Text? {
+  mode = try @fit.first_unusual()
+  shift = pitch.signed(@fit.shift(mode))
+  var text = "CAUTION: your {mode.name()} has a shift of {shift} cents, which is unusual.\n"
+  text.add("  Check the names of all your known modes before you trust this fit.\n")
+  if @head.knows_order_zero() { text.add("  {fit.closed_shell_advice}\n") }
+  text
+}
+
 pub const explanation = """
   Mode (2,1) has 2 still lines across the head and 1 still circle, counting
   the rim. A note's + or - is in cents, and 100 cents make a semitone.
