@@ -1,3 +1,6 @@
+import random
+import ./bessel { Libm }
+import ./fakes { Cached }
 import ./fit { Fit }
 import ./head { Diameter, Head, Known }
 import ./model
@@ -6,7 +9,7 @@ import ./zeros { Zeros }
 
 const reference: [u8] = embed "../test/reference/zeros.txt"
 
-fn head_at(lowest: Hertz, values: Str = "") -> Report {
+fn head_at(lowest: Hertz?, values: Str = "") -> Report {
   diameter = Diameter.read("14in") else panic("it's a diameter")
   known = values.words().map(word => Known.read(word) else panic("it's a known mode"))
   drumhead = Head { diameter, lowest, known }
@@ -116,6 +119,60 @@ test "equally near rivals and lesser fits go in fitted order" {
     "  It also fits (0,3), but less well, at -30 cents.\n"
       + "  It also fits (2,2), but less well, at -47 cents.\n"
   )
+}
+
+// Tries peaks from just below each of the lowest (0,n) modes to over 100 cents above it.
+// Returns the most modes that any of them was said to be raised from.
+fn expect_model_raised_modes(results: Report, rows: [model.Fitted]) -> Int {
+  raisable = rows.filter(row => row.name.starts_with("(0,"))
+  is_any_known = raisable.any(row => row.basis == "known")
+  pitches = rows.map(row => (copy row.name, row.hertz))
+  var most = 0
+  for base in raisable[..5] {
+    for step in [-30, 0, 15, 30, 45, 60, 75, 90, 100, 101] {
+      peak = base.hertz * ((F64(step) + 0.4) / 1200.0).exp2()
+      [text] = paragraphs(results, [peak]) else panic("one peak has one paragraph")
+      names = model_candidates(pitches, peak)
+      var lines = List<Text>()
+      for row in raisable {
+        cents = (1200.0 * (peak / row.hertz).log2()).round()
+        if not is_any_known and names.size == 1 and names[0] != row.name and 0.0 < cents <= 100.0 {
+          lines.push(
+            "  On a closed shell it may be {row.name}, raised {cents} cents by trapped air.\n"
+          )
+        }
+      }
+
+      expect text.ends_with(lines.join("")) and text.count("closed shell") == lines.size
+      most = max(most, lines.size)
+    }
+  }
+
+  most
+}
+
+test "the raised modes that are named on random fits agree with the model" with Libm = Cached {} {
+  set_time_limit(120s)
+  modes = model.ideal_modes()
+  var rng = random.new(3), fits_with_lines = 0
+  for _ in 0..300 {
+    is_closed_shell = rng.below(4) > 0
+    known =
+      model.draw_known(edit rng, modes).filter(given => given.diameters > 0 or not is_closed_shell)
+    if known.is_empty() { continue }
+    rows = model.fitted(modes, known) else continue
+    results = head_at(none, known.map(given => "{given}").join(" "))
+    if expect_model_raised_modes(results, rows) > 0 { fits_with_lines += 1 }
+  }
+
+  expect fits_with_lines >= 20
+}
+
+// The fit falls from (2,1) to (5,1), which puts (0,3) just under (0,2).
+test "two raised modes are both named, in fitted order" with Libm = Cached {} {
+  results = head_at(none, "2,1=300 5,1=294 3,2=308 3,3=420")
+  rows = model.fitted(model.ideal_modes(), results.head.all_known()) else panic("it fits")
+  expect expect_model_raised_modes(results, rows) == 2
 }
 
 test "a peak among the crowded overtones is ambiguous, and none is named" {
