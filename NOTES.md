@@ -29,6 +29,8 @@
 - Peaks are compared with all the overtones, and not only those that `--count` lists.
 - A likely match also names any other overtone that's within the tolerance.
 - Equally near rivals, and "also fits" lines, go in the table's order. Known modes get no favor.
+- The lines about raised (0,n) modes go in the table's order, listed or not. A mode can have both one
+  of those and an "also fits" line.
 - A peak over the pitch of an ideal ratio of 30 is called ambiguous, with no candidates named. With
   `--known`, the verdict names that pitch.
 - A peak that's below every mode and fits nothing gets a hint to check the lowest pitch, if (0,1) is

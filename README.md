@@ -79,7 +79,15 @@ To identify a mode, watch a spectrum while you touch the head lightly and tap it
   stops (1,1), and leaves (2,1) ringing.
 
 **On a closed shell, leave out the (0,n) modes,** and so `--lowest` too. Trapped air raises them, and
-the fit would pass that on to the other modes.
+the fit would pass that on to the other modes. They're then predicted as if no air were trapped. So when
+none of them is known, a likely match ends by naming each other (0,n) mode that your peak is above by
+up to 100 cents. With `-d 26in -k 1,1=150 -k 2,1=227 -k 3,1=298 441`, "likely (5,1)" is followed by:
+
+      On a closed shell it may be (0,3), raised 53 cents by trapped air.
+
+That misses a mode that's raised by over 100 cents, as the lowest ones can be. There's no such line for
+a peak that's AMBIGUOUS or NO MATCH, though it may be a raised mode too, or once you give any (0,n)
+mode. And the program can't tell whether your shell is closed, so ignore the line if it's open.
 
 ## Using an inch ruler
 Say how your ruler is marked with `--ruler` (or `-r`): `1/2`, `1/4`, `1/8`, `1/16` or `1/32`. Dampers

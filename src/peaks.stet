@@ -11,6 +11,9 @@ import ./report { Report, frequency_text }
 // it has all of its rivals listed. The limit on a fit's shifts keeps both true of a fitted head.
 const crowded_ratio = 30.0
 
+// A peak that's up to this many cents above a (0,n) mode may be that mode, on a closed shell.
+const greatest_rise = 100
+
 // offsets[i] is how many cents the peak is above the ith mode.
 type Comparison { offsets: List<Int>, verdict: Verdict }
   claim is_right(@verdict, @offsets)
@@ -98,6 +101,21 @@ fn candidate_table(results: Report, offsets: [Int], candidates: [Size]) -> Text 
 
 fn cents_text(cents: Int) -> Text { "{pitch.signed(cents)} cents" }
 
+// Names the other modes that the peak may be, if trapped air has raised them.
+fn raised_modes_text(modes: [Mode], offsets: [Int], chosen: Size) -> Text {
+  var text = ""
+  for at, mode in modes {
+    cents = offsets[at]
+    if at != chosen and mode.diameters == 0 and 0 < cents <= greatest_rise {
+      text.add(
+        "  On a closed shell it may be {mode.name()}, raised {cents} cents by trapped air.\n"
+      )
+    }
+  }
+
+  text
+}
+
 fn likely_text(results: Report, offsets: [Int], chosen: Size) -> Text {
   claim if succeeds {
     result.starts_with("likely {results.fit.modes[chosen].name()}.")
@@ -114,6 +132,8 @@ fn likely_text(results: Report, offsets: [Int], chosen: Size) -> Text {
   if results.head.is_fitted() and results.fit.basis(modes[chosen]) is :beyond {
     text.add("  {modes[chosen].name()} is beyond your known modes, so its pitch is less certain.\n")
   }
+
+  if not results.head.knows_order_zero() { text.add(raised_modes_text(modes, offsets, chosen)) }
 
   text
 }
