@@ -527,6 +527,16 @@ test "known modes that make no sense are refused" with scenarios {
   })
 }
 
+test "a refusal that a raised (0,1) may have caused says to leave it out" with scenarios {
+  with_tool(() => {
+    expect run_command("-d 26in -l 127 -k 1,1=150") == CommandResult {
+      exit_code: 2,
+      stderr: "drumhead: --known: a mode may be misnamed, since (0,3) would shift by -1206 cents. "
+        + "On a closed shell, leave out --lowest and every other (0,n) mode.\n",
+    }
+  })
+}
+
 test "a ruler's marks are used in the table and under the peaks" with scenarios {
   opening = """
     An ideal 14 in head whose lowest pitch is 110.0 Hz:
