@@ -523,6 +523,7 @@ test "known modes that make no sense are refused" with scenarios {
       result = run_command("-d 14in {arguments}")
       expect result.exit_code == 2 and result.stdout == ""
       expect result.stderr.contains("--known") and result.stderr.contains(complaint)
+      expect result.stderr.contains("closed shell") == complaint.contains("misnamed")
     }
   })
 }
@@ -535,6 +536,43 @@ test "a refusal that a raised (0,1) may have caused says to leave it out" with s
         + "On a closed shell, leave out --lowest and every other (0,n) mode.\n",
     }
   })
+}
+
+test "whenever a name is blamed, the advice on closed shells follows just if a (0,n) mode is known"
+    with Libm = Cached {},
+      Env = FakeEnv.new(),
+      Log = FakeLog.new(),
+      Stdout, Console = FakeStdout.new() {
+  set_time_limit(120s)
+  modes = model.ideal_modes()
+
+  // These leave a mode with no positive pitch, which random fits seldom do.
+  var refused: List<Text> = [
+    "-l 100 -k 0,2=450 -k 2,2=690 -k 5,1=720 -k 1,3=215",
+    "-k 1,1=160 -k 2,2=690 -k 5,1=720 -k 1,3=215",
+  ]
+  var rng = random.new(4)
+  while refused.size < 60 {
+    known = model.draw_known(edit rng, modes)
+    if model.fitted(modes, known) is not none { continue }
+    arguments = known.map(given => "-k {given}").join(" ")
+    refused.push(if rng.below(2) == 0 { arguments.replace("-k 0,1=", "-l ") } else { arguments })
+  }
+
+  for arguments in refused {
+    Env.arguments = "-d 14in {arguments}".words().map(word => "{word}")
+    Log.lines = []
+    expect main() == 2 and Stdout.out == ""
+    advice = if arguments.contains("-l ") or arguments.contains("-k 0,") {
+      ". On a closed shell, leave out --lowest and every other (0,n) mode."
+    } else {
+      ""
+    }
+
+    expect Log.lines is [line]
+      and line.starts_with("drumhead: --known: a mode may be misnamed, since (")
+      and (line.ends_with(" cents{advice}") or line.ends_with(" no positive pitch{advice}"))
+  }
 }
 
 test "a ruler's marks are used in the table and under the peaks" with scenarios {
