@@ -51,6 +51,8 @@
 - Modes with equal fitted pitches, before rounding, go in ideal order.
 - A fit is refused if any of the 734 modes, listed or not, has no positive pitch or a shift of over
   1200 cents either way. Shifts are rounded to whole cents first.
+- Those two refusals, and the caution about an unusual shift, say to leave out the (0,n) modes on a
+  closed shell only if one is known, counting `--lowest`.
 - The caution about an unusual shift is given once, for the first such known mode in the table's
   order, listed or not. It goes by whole cents, so -200 and +500 bring none.
 - A mode and its turned twin have one pitch, so they're one overtone.

@@ -79,9 +79,12 @@ To identify a mode, watch a spectrum while you touch the head lightly and tap it
   stops (1,1), and leaves (2,1) ringing.
 
 **On a closed shell, leave out the (0,n) modes,** and so `--lowest` too. Trapped air raises them, and
-the fit would pass that on to the other modes. They're then predicted as if no air were trapped. So when
-none of them is known, a likely match ends by naming each other (0,n) mode that your peak is above by
-up to 100 cents. With `-d 26in -k 1,1=150 -k 2,1=227 -k 3,1=298 441`, "likely (5,1)" is followed by:
+the fit would pass that on to the other modes. That can make right names look wrong, so if you gave a
+(0,n) mode, a caution or a refusal that questions your names reminds you of this.
+
+Once they're left out, they're predicted as if no air were trapped. So when none of them is known, a
+likely match ends by naming each other (0,n) mode that your peak is above by up to 100 cents. With
+`-d 26in -k 1,1=150 -k 2,1=227 -k 3,1=298 441`, "likely (5,1)" is followed by:
 
       On a closed shell it may be (0,3), raised 53 cents by trapped air.
 

@@ -1,7 +1,7 @@
 // Gives every overtone a pitch, from the modes that the maker knows. If she only knows one, those
 // are the pitches of an ideal head.
 import ./curve { Curve, Point }
-import ./head { Known }
+import ./head { Head, Known }
 import ./overtones { Count, Mode, Overtones }
 import ./pitch
 
@@ -24,15 +24,20 @@ pub type Refusal =
   | no_pitch(Mode)
   | too_far(Mode, shift: Int)
 
-pub fn Refusal.reason(self) -> Text {
+fn misnamed_text(drumhead: Head, evidence: Str) -> Text {
+  text = "a mode may be misnamed, since {evidence}"
+  if drumhead.knows_order_zero() { "{text}. {closed_shell_advice}" } else { text }
+}
+
+pub fn Refusal.reason(self, drumhead: Head) -> Text {
   match self {
     :not_knowable(known) =>
       "{known.name()} isn't among an ideal head's lowest {knowable_count} modes"
     :repeated(known) if known.is_lowest() => "(0,1) is given twice, counting any --lowest"
     :repeated(known) => "{known.name()} is given twice"
-    :no_pitch(mode) => "a mode may be misnamed, since {mode.name()} would have no positive pitch"
+    :no_pitch(mode) => misnamed_text(drumhead, "{mode.name()} would have no positive pitch")
     :too_far(mode, shift) =>
-      "a mode may be misnamed, since {mode.name()} would shift by {pitch.signed(shift)} cents"
+      misnamed_text(drumhead, "{mode.name()} would shift by {pitch.signed(shift)} cents")
   }
 }
 

@@ -41,6 +41,8 @@ Options is cli.Cli {
   ruler as "-r --ruler MARK"
 }
 
+fn Options.head(self) -> Head { Head { diameter: @diameter, lowest: @lowest, known: @known } }
+
 spec fn is_for(results: Report, options: Options) -> Bool {
   identical(results.head.diameter, options.diameter)
     and identical(results.head.lowest, options.lowest)
@@ -71,7 +73,7 @@ fn report_text(options: Options) -> Text {
 
   claim if succeeds { bessel.value never failed and zeros.Zeros.find never failed }
 
-  drumhead = Head { diameter: options.diameter, lowest: options.lowest, known: options.known }
+  drumhead = options.head()
   fitted = Fit.new(Overtones.find(), drumhead.all_known())
   results = Report { head: drumhead, fit: fitted, ruler: options.ruler }
   var paragraphs: List<Text> = [results.overtone_table(options.count)]
@@ -113,8 +115,10 @@ fn main() -> u8 {
   options = cli.read<Options>("drumhead") catch e { return cli.report(e) }
   text = report_text(options) catch e {
     problem = match e {
-      Refusal(refusal) =>
-        return io.report(2, "drumhead: --known: {system.unquoted_line(refusal.reason())}")
+      Refusal(refusal) => {
+        reason = refusal.reason(options.head())
+        return io.report(2, "drumhead: --known: {system.unquoted_line(reason)}")
+      }
       bessel.BadValue(bad) => "jn({bad.order}, {bad.x}) gave {bad.value}, which is out of range"
       damper.NoCrest(missing) => "order {missing.order} has no crest between two of its zeros"
       overtones.WrongCount(wrong) => "it gave {wrong.found} modes, which is the wrong number"
