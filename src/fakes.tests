@@ -9,6 +9,17 @@ pub Shifted is Libm {
   }
 }
 
+// The library, except that it answers for one order with another's values. It mends itself once it
+// has started `bad_scans` scans of that order and starts another.
+pub data Confused { order: Order, other: Order, bad_scans: Int = 99, scans: Int = 0 }
+
+pub Confused is Libm {
+  fn jn(edit self, order: Order, x: F64) -> F64 {
+    if order == @order and x == F64(order) { @scans += 1 }
+    Libm.jn(if order == @order and @scans <= @bad_scans { @other } else { order }, x)
+  }
+}
+
 // The library, asked only once for each value. Calling it is most of the time that a report takes.
 pub data Cached { values: Map<(Int, u64), F64> = Map() }
 

@@ -3,7 +3,7 @@ import random
 import system { FakeEnv, FakeLog, FakeStdout }
 import server/scenarios { CommandResult, run_command }
 import ./bessel { Libm }
-import ./fakes { Cached, Shifted }
+import ./fakes { Cached, Confused, Shifted }
 import ./model
 
 fn with_tool(scene: fn()) { scenarios.run(main, autostart: false, scene) }
@@ -788,6 +788,15 @@ test "too few overtones give an error and no report"
   expect Stdout.out == ""
   expect Log.lines
     == ["drumhead: the C library can't be trusted: it gave 730 modes, which is the wrong number"]
+}
+
+test "an order that keeps coming back as the one below gives an error and no report"
+    with Env = FakeEnv.new(), Log = FakeLog.new(), Stdout, Console = FakeStdout.new() {
+  Env.arguments = ["-d", "14in", "-l", "110", "2565"]
+  with Libm = Confused { order: 50, other: 49 } { expect main() == 1 }
+  expect Stdout.out == ""
+  expect Log.lines is [line]
+    and line.ends_with("no search of order 50 gave zeros that fit the pattern")
 }
 
 test "output that's lost gives exit code 3"
