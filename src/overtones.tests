@@ -1,5 +1,5 @@
 import ./bessel { Libm }
-import ./fakes { Shifted }
+import ./fakes { Cached, Confused, Shifted }
 
 // The ratios are from Fletcher and Rossing, The Physics of Musical Instruments.
 test "the first twelve modes are the textbook's" {
@@ -20,4 +20,19 @@ test "the list rises all the way, and covers five octaves" {
 
 test "zeros that interlace, but leave some overtones out of range, give an error" {
   with Libm = Shifted {} { expect Overtones.find() fails WrongCount { .. } }
+}
+
+// Order 70 is the last that's searched, and only shows that it has no zero in range.
+test "whichever order comes back as its neighbor, the overtones are the true ones or there are none"
+    with Libm = Cached {} {
+  set_time_limit(120s)
+  truth = Overtones.find().modes
+  for order in 0..=70 {
+    for other in [order - 1, order + 1].filter(each => each >= 0) {
+      with Libm = Confused { order, other } {
+        found = Overtones.find() catch _ { continue }
+        expect order == 70 and found.modes == truth
+      }
+    }
+  }
 }

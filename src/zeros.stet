@@ -141,6 +141,14 @@ pub proof fn no_zero_is_skipped_or_repeated(zeros: Zeros, order: Size) {
     }
   }
 
+  // It's well clear of both, so it isn't one of them that has been found again.
+  claim if order > 0 {
+    spec below = zeros.rows[order - 1]
+    every i, zero in row {
+      zero - below[i] >= 0.5 and if i + 1 < below.size { below[i + 1] - zero >= 0.5 }
+    }
+  }
+
   // No two zeros in range of the order below lack one between them.
   claim if order > 0 {
     spec below = zeros.rows[order - 1]

@@ -1,4 +1,5 @@
 import ./bessel { BadValue, Libm }
+import ./fakes { Cached, Confused }
 
 const reference: [u8] = embed "../test/reference/zeros.txt"
 
@@ -76,6 +77,25 @@ test "a library that keeps breaking the pattern gives an error" {
   order = each(0..3)
   with Libm = Faulty { fault: each(Fault.all), order, from: 4.5, to: 99.0, bad_scans: 99 } {
     expect Zeros.find(12.0) fails BrokenPattern { order }
+  }
+}
+
+test "whichever order first comes back as its neighbor, searching again finds its true zeros"
+    with Libm = Cached {} {
+  set_time_limit(120s)
+  expected = Zeros.find(77.0)
+
+  // Order 69 has the last zero in range. Without it no pattern is broken, but the count is wrong.
+  for lower in 0..69 {
+    for (order, other) in [(lower, lower + 1), (lower + 1, lower)] {
+      with Libm = Confused { order, other, bad_scans: 1 } {
+        if other == 0 {
+          expect Zeros.find(77.0) fails BadValue { .. }  // Order 0 is too tall for order 1's range.
+        } else {
+          expect_same_rows(Zeros.find(77.0), expected.rows)
+        }
+      }
+    }
   }
 }
 
