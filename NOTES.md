@@ -7,10 +7,10 @@
   or a mark that's further away.
 
 ## Rules that must always hold
-1. No overtone is skipped or counted twice.
-2. Zeros of neighboring orders interlace. A root that breaks the pattern is rejected and searched
-   for again, whichever of the two orders it's in. If that doesn't mend it, I get an error and no
-   report.
+1. No overtone is skipped or counted twice, even if one order's values come back as its neighbor's.
+2. Zeros of neighboring orders interlace, and are at least 0.5 apart. A root that breaks the pattern
+   is rejected and searched for again, whichever of the two orders it's in. If that doesn't mend it,
+   I get an error and no report.
 3. A value from the C library that isn't finite and in range is never used.
 4. If my peak fits two overtones about equally well, I'm told so, and neither is called likely.
 5. If my peak fits no overtone, I'm told so, and I'm not sent to damp the nearest one.

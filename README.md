@@ -129,10 +129,10 @@ are wrong but plausible can pass the checks below, and give a wrong report.
 ## How it works
 Mode (m,n)'s frequency is proportional to the nth zero of the Bessel function of order m. The values
 come from `jn`, in a sandbox with no network and none of your files. Each order is scanned for changes
-of sign, and each is narrowed by bisection. If a root doesn't interlace with the order below, that
-order is searched again on a finer grid, for up to three searches in all. If it still doesn't fit, the
-false root may be in a lower order, so the search starts over from order 0. It only gives up when
-starting over gets no further.
+of sign, and each is narrowed by bisection. If a root doesn't interlace with the order below, or is
+under 0.5 from one of its zeros, that order is searched again on a finer grid, for up to three searches
+in all. If it still doesn't fit, the false root may be in a lower order, so the search starts over from
+order 0. It only gives up when starting over gets no further.
 
 ## How sure it is
 **Proved**
@@ -170,8 +170,8 @@ is only tested. They also don't promise that a run gives a report.
 
 **Checked on every run,** with a proof that the check can't be skipped
 - Each value that's used from `jn` is finite and in range.
-- The zeros of neighboring orders interlace, each order's zeros go past the end of the range, and
-  order 0's lie where theory puts them.
+- The zeros of neighboring orders interlace and are at least 0.5 apart, each order's zeros go past the
+  end of the range, and order 0's lie where theory puts them.
 - There are exactly 734 overtones, so there are enough for any `--count`.
 - A damper's distance, as it's printed in decimals or as a mark, is inside the rim. It's clear of the
   rim, of its mode's still circles and of a still center, by a twelfth to a sixth of the space between
@@ -184,7 +184,9 @@ is only tested. They also don't promise that a run gives a report.
   fits and refusals, and one whole printed table, are compared with a plain model's. Reversing the
   known modes changes none of the pitches.
 - That searching again mends a rejected root, in whichever order it is, by using libraries that give
-  wrong signs or shifted values.
+  wrong signs, shifted values or a neighboring order's values.
+- That no overtone is skipped or counted twice if an order always comes back as its neighbor. Every
+  order is tried, as the one above and as the one below.
 - That a root is only taken where the values really cross zero, and not where they jump or stay at 0.
 - That each damper is on a crest of its mode, for all 734 modes. Their printed distances are compared
   with mpmath's still circles, on heads of many sizes in each unit.

@@ -18,6 +18,10 @@ pub data BrokenPattern { order: Order }
 // Zeros of one order are always further apart than this.
 const least_gap = 3.0
 
+// Zeros of neighboring orders are over 1 apart, so two that are closer than this are one zero that
+// has been found twice.
+const least_neighbor_gap = 0.5
+
 // Each search uses the next of these steps, so that it asks the library about different points.
 // They're all under least_gap, so no step can cross two zeros.
 const scan_steps = [1.0, 0.37, 0.11]
@@ -32,12 +36,15 @@ fn fits_order_zero(row: [F64]) -> Bool {
   every i in 0..row.size { (F64(i) + 0.75) * pi < row[i] < (F64(i) + 0.875) * pi }
 }
 
-// The nth zero of an order lies between the nth and the next of the order below (DLMF 10.21.2).
-// Where that next one is past the end of its row, the earliest that it could be stands in for it.
-// That rejects no true zero, since raising the order moves a zero by less than π/2.
+// The nth zero of an order lies between the nth and the next of the order below (DLMF 10.21.2), and
+// is clear of both. Where that next one is past the end of its row, the earliest that it could be
+// stands in for it. That rejects no true zero, since raising the order moves one by less than π/2.
 fn interlaces(below: [F64], row: [F64]) -> Bool {
   row.size <= below.size and every i in 0..row.size {
-    below[i] < row[i] < (below.get(i + 1) else (below[i] + least_gap))
+    next = below.get(i + 1) else (below[i] + least_gap)
+    below[i] < row[i] < next
+      and row[i] - below[i] >= least_neighbor_gap
+      and next - row[i] >= least_neighbor_gap
   }
 }
 

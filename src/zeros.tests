@@ -30,6 +30,13 @@ test "a skipped, repeated or false zero doesn't interlace" {
   expect not interlaces(below, [3.832, 7.016, 10.173, 13.324, 16.471])
 }
 
+test "a zero interlaces if it's 0.5 from one of the order below, and not if it's any closer" {
+  below = [2.5, 5.5, 8.5]
+  expect interlaces(below, [each(3.0, 5.0), each(6.0, 8.0)])
+  expect not interlaces(below, [each(2.500_000_001, 2.99, 5.01, 5.499_999_999), 7.0])
+  expect not interlaces(below, [4.0, each(5.99, 8.01)])
+}
+
 test "order 0 can't skip or repeat a zero either" {
   expect fits_order_zero([2.405, 5.520, 8.654])
   expect not fits_order_zero([5.520, 8.654])
@@ -160,10 +167,10 @@ ShiftedAtFirst is Libm {
   }
 }
 
-// Order 1's false zeros interlace with order 0's, and only break the pattern with order 2's.
+// Moved by 1, order 1's zeros interlace with order 0's, and only break the pattern with order 2's.
 test "a root that breaks the pattern with the order above is searched for again" {
   expected = Zeros.find(12.0)
-  with Libm = ShiftedAtFirst { shifts: [0.0, 1.5] } {
+  with Libm = ShiftedAtFirst { shifts: [0.0, each(1.0, 1.5)] } {
     expect_same_rows(Zeros.find(12.0), expected.rows)
   }
 }
