@@ -733,6 +733,8 @@ test "a distance stays in decimals only if its mark is no place for a damper" wi
       ("-d 1in -n 2", "(1,1)", "0.24 in -"),
       // It has 0.2% of its swing at 1/2 in, which is far from any still circle.
       ("-d 3in -n 734", "(33,9)", "0.75 in 1.46 in"),
+      // It has 24% of its swing at 1/2 in.
+      ("-d 6in -n 734", "(9,10)", "0.73 in 2.89 in"),
       // These marks are well off their crests, but the modes move there.
       ("-d 3in -n 2", "(1,1)", "1/2 in -"),
       ("-d 3in -n 5", "(0,2)", "center 1 in"),
@@ -743,6 +745,66 @@ test "a distance stays in decimals only if its mark is no place for a damper" wi
       words = row.words().list()
       expect words[6..words.size - 1].join(" ") == dampers
     }
+  })
+}
+
+test "a mark where the mode moves under half as much isn't used" with scenarios {
+  table = """
+    An ideal 6 in head whose lowest pitch is 110.0 Hz:
+
+    Mode    Ratio  Frequency  Note       Damper     Or at   Pair
+    (0,1)   1.000   110.0 Hz  A2 +0      center         -      -
+    (1,1)   1.593   175.3 Hz  F3 +6    1 1/2 in         -    90°
+    (2,1)   2.136   234.9 Hz  A#3 +14      2 in         -    45°
+    (0,2)   2.295   252.5 Hz  B3 +39     center      2 in      -
+    (3,1)   2.653   291.8 Hz  D4 -11       2 in         -    30°
+    (1,2)   2.917   320.9 Hz  E4 -46       1 in  2 1/2 in    90°
+    (4,1)   3.155   347.1 Hz  F4 -11       2 in         -  22.5°
+    (2,2)   3.500   385.0 Hz  G4 -31       1 in  2 1/2 in    45°
+    (0,3)   3.598   395.8 Hz  G4 +17     center  2 1/2 in      -
+    (5,1)   3.647   401.2 Hz  G4 +40       2 in         -    18°
+    (3,2)   4.059   446.5 Hz  A4 +25   1 1/2 in  2 1/2 in    30°
+    (6,1)   4.132   454.5 Hz  A#4 -44  2 1/2 in         -    15°
+    (1,3)   4.230   465.3 Hz  A#4 -3     1/2 in  2 1/2 in    90°
+    (4,2)   4.601   506.1 Hz  B4 +42   1 1/2 in  2 1/2 in  22.5°
+    (7,1)   4.610   507.1 Hz  B4 +46   2 1/2 in         -  12.9°
+    (2,3)   4.832   531.5 Hz  C5 +27       1 in  2 1/2 in    45°
+    (0,4)   4.903   539.4 Hz  C#5 -48    center  2 1/2 in      -
+    (8,1)   5.084   559.2 Hz  C#5 +15  2 1/2 in         -  11.3°
+    (5,2)   5.131   564.4 Hz  C#5 +31  1 1/2 in  2 1/2 in    18°
+    (3,3)   5.412   595.3 Hz  D5 +23       1 in  2 1/2 in    30°
+    (1,4)   5.540   609.4 Hz  D#5 -36    1/2 in  2 1/2 in    90°
+    (9,1)   5.553   610.8 Hz  D#5 -32  2 1/2 in         -    10°
+    (6,2)   5.651   621.6 Hz  D#5 -2   1 1/2 in  2 1/2 in    15°
+    (4,3)   5.977   657.4 Hz  E5 -5        1 in  2 1/2 in  22.5°
+    (10,1)  6.019   662.1 Hz  E5 +8    2 1/2 in         -     9°
+    (2,4)   6.153   676.8 Hz  E5 +45     1/2 in  2 1/2 in    45°
+    (7,2)   6.163   677.9 Hz  E5 +48   1 1/2 in  2 1/2 in  12.9°
+    (0,5)   6.209   683.0 Hz  F5 -39     center  2 1/2 in      -
+    (11,1)  6.483   713.1 Hz  F5 +36   2 1/2 in         -   8.2°
+    (5,3)   6.529   718.1 Hz  F5 +48       1 in  2 1/2 in    18°
+    (8,2)   6.669   733.6 Hz  F#5 -15      2 in  2 1/2 in  11.3°
+    (3,4)   6.746   742.1 Hz  F#5 +5       1 in   2.70 in    30°
+    (1,5)   6.849   753.4 Hz  F#5 +31    1/2 in   2.71 in    90°
+    (12,1)  6.944   763.8 Hz  G5 -45   2 1/2 in         -   7.5°
+    (6,3)   7.071   777.8 Hz  G5 -14   1 1/2 in  2 1/2 in    15°
+    (9,2)   7.169   788.6 Hz  G5 +10       2 in  2 1/2 in    10°
+    (4,4)   7.325   805.8 Hz  G5 +47       1 in   2.72 in  22.5°
+    (13,1)  7.402   814.3 Hz  G#5 -34  2 1/2 in         -   6.9°
+    (2,5)   7.468   821.5 Hz  G#5 -19    1/2 in   2.73 in    45°
+    (0,6)   7.515   826.6 Hz  G#5 -8     center   2.73 in      -
+    (7,3)   7.605   836.5 Hz  G#5 +12  1 1/2 in   2.71 in  12.9°
+    (10,2)  7.665   843.2 Hz  G#5 +26      2 in  2 1/2 in     9°
+    (14,1)  7.859   864.5 Hz  A5 -31   2 1/2 in         -   6.4°
+    (5,4)   7.893   868.2 Hz  A5 -23       1 in   2.74 in    18°
+    (3,5)   8.071   887.8 Hz  A5 +15     1/2 in   2.75 in    30°
+    (8,3)   8.131   894.5 Hz  A5 +28   1 1/2 in   2.73 in  11.3°
+    (1,6)   8.157   897.3 Hz  A5 +34    0.28 in   2.76 in    90°
+
+    """
+  with_tool(() => {
+    expect run_command("-d 6in -l 110 -r 1/2 -n 47")
+      == CommandResult { stdout: "{table}\n{report.explanation}" }
   })
 }
 
