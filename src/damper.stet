@@ -98,6 +98,19 @@ pub fn can_stand_in(zeros: Zeros, mode: Mode, crest: F64, spot: F64) -> Bool {
   claim if succeeds and result { is_clear(zeros, mode, spot, spot) }
   claim if succeeds { bessel.value never failed }
 
+  // By the library's own values, the mode moves at least half as much there as on the crest.
+  claim if succeeds and result {
+    any bessel.value(order, x) returned there {
+      order == mode.diameters
+        and identical(x, spot * mode.zero)
+        and any bessel.value(crest_order, crest_x) returned most {
+          crest_order == mode.diameters
+            and identical(crest_x, crest * mode.zero)
+            and there.abs() >= 0.5 * most.abs()
+        }
+    }
+  }
+
   // A spot that's clear is only turned down for how little the mode moves there.
   claim if succeeds and 0.0 <= spot and is_clear(zeros, mode, spot, spot) {
     any swing(_, at) returned there {

@@ -1,3 +1,6 @@
+import random
+import ./bessel { Libm }
+import ./fakes { Cached }
 import ./head { Diameter, Known }
 import ./model
 import ./overtones { Overtones }
@@ -19,6 +22,36 @@ test "the whole fitted table agrees with the model, and has the ideal table's da
         + "{pitch.note(mode.hertz)} {shift} {mode.basis}"
     expect plain_rows.any(row => row[0] == mode.name and row[6..] == rows[i][8..])
   }
+}
+
+fn movement(mode: Mode, fraction: F64) -> F64 {
+  Libm.jn(mode.diameters, fraction * mode.zero).abs()
+}
+
+test "wherever a random head's damper is printed, the mode moves at least half as much as it could"
+    with Libm = Cached {} {
+  set_time_limit(120s)
+  ideal = Overtones.find()
+  var rng = random.new(5), marks = 0
+  for _ in 0..40 {
+    inches = (6.0 * rng.float() - 1.0).exp2()
+    diameter = Diameter.read("{inches}in") else panic("it's a diameter")
+    drumhead = Head { diameter, lowest: 110.0 }
+    fitted = Fit.new(ideal, drumhead.all_known())
+    results = Report { head: drumhead, fit: fitted, ruler: Ruler.all[rng.below(Ruler.all.size)] }
+    for mode in ideal.modes {
+      spots = Spots.find(ideal.zeros, mode)
+      cells = results.damper_cells(mode)
+      for (cell, exact) in [(cells[0], spots.strongest), (cells[1], spots.outermost)] {
+        if cell == "center" or cell == "-" { continue }
+        shown = diameter.fraction_at(cell) else panic("it's a distance")
+        expect movement(mode, shown) >= movement(mode, exact) / 2.0
+        if not cell.contains(".") { marks += 1 }
+      }
+    }
+  }
+
+  expect marks >= 20_000
 }
 
 // The words of each row of the table.
