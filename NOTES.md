@@ -1,10 +1,7 @@
 # Notes
 
 ## Open questions
-- **What should be printed when the nearest mark of a `--ruler` is no place for a damper?** On a 6 in
-  head with a ruler in halves, it's the rim for 656 of the 734 modes. Rule 6 comes first, so just that
-  distance is given in decimals, as it is without `--ruler`. The alternatives are a finer fraction,
-  or a mark that's further away.
+None.
 
 ## Rules that must always hold
 1. No overtone is skipped or counted twice, even if one order's values come back as its neighbor's.
@@ -22,6 +19,7 @@
 10. My ruler never changes a mode, a pitch or a verdict.
 11. Without `--ruler`, my report is exactly as it would be if there were no such option.
 12. A caution never changes a mode, a pitch, a verdict or the exit code.
+13. At any mark that I'm sent to, the overtone moves at least half as much as at the exact distance.
 
 ## Other rules that a user would notice
 - Distances are rounded to whole cents before a peak is judged, so verdicts agree with what's printed.
@@ -67,9 +65,9 @@
   the center. It's written as whole inches and a fraction in lowest terms, without a part that's
   zero. If both are zero, which only the "Or at" of a (0,n) mode can be, it's `0 in`.
 - A mark is no place for a damper if it's off the head, or within that same sixth of a space of the
-  rim, a still circle or a still center. Nor is it if the mode moves under a tenth as much there as
-  at the exact distance, as in the quiet middle of a mode with many still lines. Any other mark is
-  used, even if it's across a still circle, or "Damper" and "Or at" then agree.
+  rim, a still circle or a still center, or if it breaks rule 13. Just that distance is then given in
+  decimals, as it is without `--ruler`. Any other nearest mark is used, even if it's across a still
+  circle, or "Damper" and "Or at" then agree.
 - If the library's zeros don't come to 734 overtones, or it puts a crest next to a still circle,
   there's an error and no report.
 - An overtone's frequency is given to 0.1 Hz, or under 10 Hz to at least three digits. A known mode's

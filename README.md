@@ -113,9 +113,9 @@ inches.
       (0,3)   395.8 Hz  +14 cents    center  5 5/8 in     -
 
 **A distance that's still in decimals falls between your marks, and shouldn't be rounded.** Its
-nearest mark is off the head, or too near where that overtone is still. On a 6 in head with a ruler in
-halves, (1,6)'s "Or at" stays 2.76 in, since 3 in is the rim. It happens with coarse rulers, small
-heads and high modes.
+nearest mark is off the head, too near where that overtone is still, or where it moves under half as
+much as at the exact distance. On a 6 in head with a ruler in halves, (1,6)'s "Or at" stays 2.76 in,
+since 3 in is the rim. It happens with coarse rulers, small heads and high modes.
 
 ## Exit codes and limits
 It exits with 0 after a report, whatever the verdicts, 1 if the C library's values can't be trusted,
@@ -159,7 +159,7 @@ order 0. It only gives up when starting over gets no further.
 
 **Partly proved**
 - With `--ruler`, a damper is at the nearest mark, unless that fails the check on dampers below, or
-  the mode moves under a tenth as much there as at its crest. Then it's in decimals, as it is without
+  the mode moves under half as much there as at its crest. Then it's in decimals, as it is without
   a ruler. The choice between a mark and decimals is proved. That the mark is the nearest, and that the
   report uses that choice, are only tested.
 
@@ -192,7 +192,9 @@ is only tested. They also don't promise that a run gives a report.
   with mpmath's still circles, on heads of many sizes in each unit.
 - That a printed mark is on the ruler, is the nearest, goes toward the center at halfway and is in
   lowest terms, and that a ruler changes nothing else in a report. Whole reports of 734 modes are
-  compared with a plain model's, for seven heads and each ruler on at least one.
+  compared with a plain model's, for eight heads and each ruler on at least one.
+- That a mode moves at least half as much at each printed distance as at the exact one, for all 734
+  modes of 40 random heads and rulers.
 - That every peak over where crowding begins really is ambiguous, and that a peak under that has no
   rival past the end of the list. For fits, the flattest and steepest are tried, to the list's end.
 - Reading the arguments, working out distances in cents, laying out the tables with `--count` rows,

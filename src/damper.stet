@@ -87,9 +87,9 @@ pub fn Spots.find(zeros: Zeros, mode: Mode) -> Spots {
 // How far the mode moves, at this fraction of the radius.
 fn swing(mode: Mode, spot: F64) -> F64 { bessel.value(mode.diameters, spot * mode.zero).abs() }
 
-// A mode with many still lines hardly moves over a wide middle, which has no still circle to keep
-// clear of. A leeway from a circle, every mode has more than this share of its crest's swing.
-const least_swing = 0.1
+// Where a mode has less than this share of its crest's swing, a damper may change the ring so
+// little that she rules out the right mode.
+const least_swing = 0.5
 
 // Whether a damper that belongs on this crest would still be where the mode moves, at this spot.
 pub fn can_stand_in(zeros: Zeros, mode: Mode, crest: F64, spot: F64) -> Bool {
@@ -115,7 +115,7 @@ pub fn can_stand_in(zeros: Zeros, mode: Mode, crest: F64, spot: F64) -> Bool {
   claim if succeeds and 0.0 <= spot and is_clear(zeros, mode, spot, spot) {
     any swing(_, at) returned there {
       identical(at, spot) and any swing(_, peak) returned most {
-        identical(peak, crest) and result == (there >= 0.1 * most)
+        identical(peak, crest) and result == (there >= 0.5 * most)
       }
     }
   }

@@ -40,15 +40,15 @@ test "no mode moves more anywhere else, and no spot is on a still circle" {
 }
 
 // Each x is in the units of the mode's zeros.
-test "a spot can stand in for a crest, unless it's off the head or the mode is nearly still there" {
+test "a spot can stand in for a crest, unless it's off the head or the mode moves too little there" {
   table = Overtones.find()
   for (name, usable, unusable) in [
-    // It's still at 2.405 and 5.520, and moves at the center.
-    ("(0,2)", [0.0, 1.9, 2.91, 5.02], [-0.1, 1.91, 2.405, 2.9, 5.03, 5.5201, 7.0]),
-    // It's still at the center, 3.832 and 7.016.
-    ("(1,2)", [0.51, 3.33, 4.34, 6.51], [0.0, 0.49, 3.34, 3.832, 4.33, 6.52, 8.5]),
-    // It's only still at the center and 25.417, but has under a tenth of its swing up to 16.4.
-    ("(20,1)", [16.7, 20.0, 22.2, 24.9], [0.0, 1.0, 10.0, 16.3, 24.93, 25.42, 27.0]),
+    // It's still at 2.405 and 5.520, and moves at the center. It has half its swing up to 4.92.
+    ("(0,2)", [0.0, 1.9, 2.91, 4.92], [-0.1, 1.91, 2.405, 2.9, 4.93, 5.03, 5.5201, 7.0]),
+    // It's still at the center, 3.832 and 7.016, and has half its swing up to 6.43.
+    ("(1,2)", [0.51, 3.33, 4.34, 6.43], [0.0, 0.49, 3.34, 3.832, 4.33, 6.44, 6.52, 8.5]),
+    // It's only still at the center and 25.417, but only has half its swing from 19.2 to 24.4.
+    ("(20,1)", [19.2, 20.0, 22.2, 24.4], [0.0, 1.0, 10.0, 16.3, 19.19, 24.41, 24.93, 25.42, 27.0]),
   ] {
     mode = table.modes.first_where(each => each.name() == name) else panic("it's listed")
     crest = Spots.find(table.zeros, mode).outermost

@@ -727,7 +727,7 @@ test "a distance stays in decimals only if its mark is no place for a damper" wi
   with_tool(() => {
     for (arguments, name, dampers) in [
       // These marks are on the rim, past it, next to a still circle, and at a still center.
-      ("-d 6in -n 60", "(1,6)", "1/2 in 2.76 in"),
+      ("-d 6in -n 60", "(1,6)", "0.28 in 2.76 in"),
       ("-d 1.9in -n 30", "(10,1)", "0.77 in -"),
       ("-d 3in -n 8", "(2,2)", "1/2 in 1.20 in"),
       ("-d 1in -n 2", "(1,1)", "0.24 in -"),

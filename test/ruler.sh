@@ -30,7 +30,7 @@ compare() {
       function is_usable(x, crest,  n) {
         if (x > zero[order, circles] || (order > 0 && x <= 0.5)) return 0
         for (n = 1; n <= circles; n++) if (abs(x - zero[order, n]) <= 0.5) return 0
-        return swing(x) >= swing(crest) / 10
+        return swing(x) >= swing(crest) / 2
       }
 
       function mark_text(marks,  whole, top, bottom) {
@@ -70,6 +70,7 @@ compare() {
 
 compare 14 '2 4 8 16 32'
 compare 6.5 '2 4 8' --known 5,1=428 --known 0,3=440 --known 1,1=180
+compare 6 2
 compare 3 '2 16'
 compare 1.9 '2 32'
 compare 0.5 '2 8'
