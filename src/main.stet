@@ -79,12 +79,13 @@ fn report_text(options: Options) -> Text {
   var paragraphs: List<Text> = [results.overtone_table(options.count)]
   if results.fit_caution() is some(caution) { paragraphs.push(caution) }
   verdicts = peaks.paragraphs(results, options.peaks)
+  spec first_verdict = paragraphs.size
   paragraphs.extend(verdicts)
   if not options.peaks.is_empty() { paragraphs.push(peaks.explanation) }
   paragraphs.push(report.explanation)
   if drumhead.is_fitted() { paragraphs.push(results.fit_explanation()) }
   prove is_for(results, options)
-  prove every i, text in verdicts { paragraphs[i + 1] == text }
+  prove every i, text in verdicts { paragraphs[first_verdict + i] == text }
   proof joining_loses_nothing(paragraphs)
   prove every text in verdicts { paragraphs.join("\n").contains(text) }
   paragraphs.join("\n")
