@@ -197,7 +197,10 @@ is only tested. They also don't promise that a run gives a report.
   modes of 40 random heads and rulers.
 - That every peak over where crowding begins really is ambiguous, and that a peak under that has no
   rival past the end of the list. For fits, the flattest and steepest are tried, to the list's end.
+- When you get the caution about an unusual shift, the lines about raised (0,n) modes, and the advice
+  on closed shells. Those of random fits and refusals are compared with a plain model's, and the rest
+  of a report with a caution is compared with what it would be without one.
 - Reading the arguments, working out distances in cents, laying out the tables with `--count` rows,
   and the rest of the wording: the nearest overtone of a NO MATCH, "also fits", "beyond" and the
-  cautions. The printed verdicts and distances are compared with a plain model's.
+  other caution. The printed verdicts and distances are compared with a plain model's.
 - Each exit code, and the messages about the library. One test builds C code that really crashes.
