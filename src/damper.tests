@@ -1,4 +1,5 @@
 import ./bessel { Libm }
+import ./fakes { Ramp, Stuck }
 import ./overtones { Overtones }
 
 // The crests are from Abramowitz and Stegun, table 9.5.
@@ -71,15 +72,9 @@ test "any spot within a leeway of a crest can stand in for it" {
   }
 }
 
-type Flat { value: F64 }
-
-Flat is Libm {
-  fn jn(self, _order: Order, _x: F64) -> F64 { @value }
-}
-
 test "a library that shows no crest gives an error" {
   table = Overtones.find()
-  with Libm = Flat { value: 0.1 } {
+  with Libm = Stuck { value: 0.1 } {
     expect Spots.find(table.zeros, table.modes[3]) fails NoCrest { order: 0 }
   }
 }
@@ -87,16 +82,9 @@ test "a library that shows no crest gives an error" {
 test "a library that gives only zeros doesn't put a damper on the rim" {
   table = Overtones.find()
   mode = table.modes[each(1, 3, 5)]
-  with Libm = Flat { value: 0.0 } {
+  with Libm = Stuck { value: 0.0 } {
     expect Spots.find(table.zeros, mode) fails NoCrest { order: mode.diameters }
   }
-}
-
-// A library whose values rise through 0 at one place, where order 0 then seems to have a crest.
-type Ramp { crest: F64 }
-
-Ramp is Libm {
-  fn jn(self, _order: Order, x: F64) -> F64 { (x - @crest) / 10.0 }
 }
 
 // Mode (0,2) is still at 2.405 and 5.520.

@@ -3,7 +3,7 @@ import random
 import system { FakeEnv, FakeLog, FakeStdout }
 import server/scenarios { CommandResult, run_command }
 import ./bessel { Libm }
-import ./fakes { Cached, Confused, Shifted }
+import ./fakes { Cached, Confused, Shifted, Stuck, StuckLater }
 import ./model
 
 fn with_tool(scene: fn()) { scenarios.run(main, autostart: false, scene) }
@@ -808,13 +808,6 @@ test "a mark where the mode moves under half as much isn't used" with scenarios 
   })
 }
 
-// A library that gives one value for everything.
-type Stuck { value: F64 }
-
-Stuck is Libm {
-  fn jn(self, _order: bessel.Order, _x: F64) -> F64 { @value }
-}
-
 test "a broken library gives an error and no report"
     with Env = FakeEnv.new(), Log = FakeLog.new(), Stdout, Console = FakeStdout.new() {
   (value, complaint) =
@@ -822,16 +815,6 @@ test "a broken library gives an error and no report"
   Env.arguments = ["-d", "14in", "-l", "110"]
   with Libm = Stuck { value } { expect main() == 1 }
   expect Stdout.out == "" and Log.lines.any(line => line.contains(complaint))
-}
-
-// The library, until the search for zeros has reached its last order. Then it only gives 0.
-type StuckLater { is_search_over: Bool = false }
-
-StuckLater is Libm {
-  fn jn(edit self, order: bessel.Order, x: F64) -> F64 {
-    if order == 70 { @is_search_over = true }
-    if @is_search_over and order < 70 { 0.0 } else { Libm.jn(order, x) }
-  }
 }
 
 test "a missing crest gives an error and no report, even if it's only a peak's"
@@ -855,7 +838,7 @@ test "too few overtones give an error and no report"
 test "an order that keeps coming back as the one below gives an error and no report"
     with Env = FakeEnv.new(), Log = FakeLog.new(), Stdout, Console = FakeStdout.new() {
   Env.arguments = ["-d", "14in", "-l", "110", "2565"]
-  with Libm = Confused { order: 50, other: 49 } { expect main() == 1 }
+  with Libm = Confused { order: 50, other: 49, mending: :never_mends } { expect main() == 1 }
   expect Stdout.out == ""
   expect Log.lines is [line]
     and line.ends_with("no search of order 50 gave zeros that fit the pattern")

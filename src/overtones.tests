@@ -29,7 +29,7 @@ test "whichever order comes back as its neighbor, the overtones are the true one
   truth = Overtones.find().modes
   for order in 0..=70 {
     for other in [order - 1, order + 1].filter(each => each >= 0) {
-      with Libm = Confused { order, other } {
+      with Libm = Confused { order, other, mending: :never_mends } {
         found = Overtones.find() catch _ { continue }
         expect order == 70 and found.modes == truth
       }

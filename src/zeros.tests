@@ -1,5 +1,5 @@
 import ./bessel { BadValue, Libm }
-import ./fakes { Cached, Confused }
+import ./fakes { Blank, Cached, Confused, Fault, Faulty, ShiftedAtFirst }
 
 const reference: [u8] = embed "../test/reference/zeros.txt"
 
@@ -43,46 +43,34 @@ test "order 0 can't skip or repeat a zero either" {
   expect not fits_order_zero([2.405, 2.405, 5.520])
 }
 
-// The library, with the sign of one order's values reversed or removed over a range of x. It mends
-// itself once it has started `bad_scans` scans of that order and starts another.
-type Fault = reversed | unsigned
-type Faulty { fault: Fault, order: Int, from: F64, to: F64, bad_scans: Int, scans: Int = 0 }
-
-Faulty is Libm {
-  fn jn(edit self, order: Order, x: F64) -> F64 {
-    truth = Libm.jn(order, x)
-    if order != @order { return truth }
-    if x == F64(order) { @scans += 1 }
-    if @scans > @bad_scans or x < @from or x > @to { return truth }
-    match @fault {
-      :reversed => -truth
-      :unsigned => truth.abs()
-    }
-  }
-}
-
 test "when a search skips two zeros, its roots are rejected and searched for again" {
   expected = Zeros.find(12.0)
   order = each(0..3)
   bad_scans = each(1, 2)
-  with Libm = Faulty { fault: :unsigned, order, from: 0.0, to: 9.0, bad_scans } {
+  with Libm = Faulty {
+    fault: :unsigned,
+    order,
+    from: 0.0,
+    to: 9.0,
+    mending: :mends_after(bad_scans),
+  } {
     expect_same_rows(Zeros.find(12.0), expected.rows)
-    expect Libm.scans == bad_scans + 1
+    expect Libm.scans.of(order) == bad_scans + 1
   }
 }
 
 test "a value that's always wrong at one point is avoided by the next search" {
   expected = Zeros.find(12.0)
   order = each(0..3)
-  with Libm = Faulty { fault: :reversed, order, from: 10.0, to: 10.0, bad_scans: 99 } {
+  with Libm = Faulty { fault: :reversed, order, from: 10.0, to: 10.0, mending: :never_mends } {
     expect_same_rows(Zeros.find(12.0), expected.rows)
-    expect Libm.scans == 2
+    expect Libm.scans.of(order) == 2
   }
 }
 
 test "a library that keeps breaking the pattern gives an error" {
   order = each(0..3)
-  with Libm = Faulty { fault: each(Fault.all), order, from: 4.5, to: 99.0, bad_scans: 99 } {
+  with Libm = Faulty { fault: each(Fault.all), order, from: 4.5, to: 99.0, mending: :never_mends } {
     expect Zeros.find(12.0) fails BrokenPattern { order }
   }
 }
@@ -95,7 +83,7 @@ test "whichever order first comes back as its neighbor, searching again finds it
   // Order 69 has the last zero in range. Without it no pattern is broken, but the count is wrong.
   for lower in 0..69 {
     for (order, other) in [(lower, lower + 1), (lower + 1, lower)] {
-      with Libm = Confused { order, other, bad_scans: 1 } {
+      with Libm = Confused { order, other, mending: :mends_after(1) } {
         if other == 0 {
           expect Zeros.find(77.0) fails BadValue { .. }  // Order 0 is too tall for order 1's range.
         } else {
@@ -109,15 +97,6 @@ test "whichever order first comes back as its neighbor, searching again finds it
 test "a value that's out of range stops the search" {
   Libm.jn.answer_next(F64.nan())
   expect Zeros.find(12.0) fails BadValue { .. }
-}
-
-// The library, except that it gives 0 for one order over a range of x, as jn does on an underflow.
-type Blank { order: Int, from: F64, to: F64 }
-
-Blank is Libm {
-  fn jn(self, order: Order, x: F64) -> F64 {
-    if order == @order and @from <= x <= @to { 0.0 } else { Libm.jn(order, x) }
-  }
 }
 
 // The true zero is at 7.016, and 6.5 would interlace just as well.
@@ -144,7 +123,7 @@ test "wherever the signs go wrong, the zeros are right or there are none" (
     order,
     from: F64(from) / 10.0,
     to: F64(from + length) / 10.0,
-    bad_scans: if recovers { 1 } else { 99 },
+    mending: if recovers { :mends_after(1) } else { :never_mends },
   } {
     found = Zeros.find(12.0) catch BrokenPattern(_) {
       expect not recovers
@@ -152,18 +131,6 @@ test "wherever the signs go wrong, the zeros are right or there are none" (
     }
 
     expect_same_rows(found, expected.rows)
-  }
-}
-
-// The library, with each order's values moved along x by its own shift during the first scan of
-// that order, and true after that.
-type ShiftedAtFirst { shifts: List<F64>, scans: Map<Int, Int> = Map() }
-
-ShiftedAtFirst is Libm {
-  fn jn(edit self, order: Order, x: F64) -> F64 {
-    if x == F64(order) { @scans.increment(order) }
-    shift = if @scans.get(order) == 1 { @shifts.get(order) else 0.0 } else { 0.0 }
-    Libm.jn(order, (x - shift).abs())
   }
 }
 
@@ -186,7 +153,7 @@ test "whichever orders the first scans get wrong, searching again mends the patt
   shifts = tenths.map(each => F64(each) / 10.0)
   with Libm = ShiftedAtFirst { shifts } {
     for order, row in Zeros.find(12.0).rows {
-      shift = if Libm.scans.get(order) == 1 { shifts.get(order) else 0.0 } else { 0.0 }
+      shift = if Libm.scans.of(order) == 1 { shifts.get(order) else 0.0 } else { 0.0 }
       for i, zero in row { expect (zero - shift - truth.rows[order][i]).abs() <= 1e-8 }
     }
   }
