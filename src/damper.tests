@@ -1,5 +1,6 @@
 import ./bessel { Libm }
 import ./fakes { Ramp, Stuck }
+import ./model { movement }
 import ./overtones { Overtones }
 
 // The crests are from Abramowitz and Stegun, table 9.5.
@@ -17,10 +18,6 @@ test "the spots are at the textbook's crests" {
     expect (spots.strongest * mode.zero - strongest).abs() < 1e-5
     expect (spots.outermost * mode.zero - outermost).abs() < 1e-5
   }
-}
-
-fn movement(mode: Mode, fraction: F64) -> F64 {
-  Libm.jn(mode.diameters, fraction * mode.zero).abs()
 }
 
 // This samples each mode's shape, and doesn't use its slope.

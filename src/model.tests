@@ -1,21 +1,35 @@
-// A plain model of a fitted head, from the ticket's words and mpmath's zeros.
+// A plain model of the rules in README.md and NOTES.md, built on mpmath's zeros. It's slow and
+// obvious, and calls none of the code that it checks, so that one slip can't change both.
 import random
+import ./bessel { Libm }
 import ./head { Known }
+import ./overtones { Mode }
 
 const reference: [u8] = embed "../test/reference/zeros.txt"
+
+// The first zero of order 0, which gives the lowest pitch.
+const first_zero = 2.404825558
 
 pub data Ideal { diameters: Int, circles: Int, ratio: F64 }
 
 pub data Fitted { name: Text, ratio: F64, hertz: F64, shift: F64, basis: Text }
 
+// A mode's name and frequency, which is all that a peak is judged by.
+pub data Pitch { name: Text, hertz: F64 }
+
+// Each order's zeros, up to and including the first that's past 77.
+pub fn zero_rows() -> List<List<F64>> {
+  text = reference.utf8() else panic("the reference is text")
+  text.lines().map(line => line.words().map(word => word.to_float() else panic("it's a number")))
+}
+
 // The 734 modes, in ideal order.
 pub fn ideal_modes() -> List<Ideal> {
   var modes = List<Ideal>()
-  for diameters, line in reference.utf8_lossy().lines() {
-    for i, word in line.words().list() {
-      zero = word.to_float() else panic("it's a number")
+  for diameters, row in zero_rows() {
+    for i, zero in row {
       if zero < 77.0 {
-        modes.push(Ideal { diameters, circles: i + 1, ratio: zero / 2.404825558 })
+        modes.push(Ideal { diameters, circles: i + 1, ratio: zero / first_zero })
       }
     }
   }
@@ -67,18 +81,78 @@ pub fn fitted(modes: [Ideal], known: [Known]) -> List<Fitted>? {
   rows.sorted_by(row => row.hertz)
 }
 
+pub fn signed(cents: F64) -> Text { "{if cents < 0.0 { "-" } else { "+" }}{cents.abs()}" }
+
 // The paragraph that should follow the table of these rows, if any should.
 pub fn caution(rows: [Fitted]) -> Text? {
   known = rows.filter(row => row.basis == "known")
   odd = try known.first_where(row => row.shift < -200.0 or row.shift > 500.0)
-  shift = "{if odd.shift > 0.0 { "+" } else { "" }}{odd.shift}"
-  var text = "CAUTION: your {odd.name} has a shift of {shift} cents, which is unusual.\n"
+  var text =
+    "CAUTION: your {odd.name} has a shift of {signed(odd.shift)} cents, which is unusual.\n"
   text.add("  Check the names of all your known modes before you trust this fit.\n")
   if known.any(row => row.name.starts_with("(0,")) {
     text.add("  On a closed shell, leave out --lowest and every other (0,n) mode.\n")
   }
 
   text
+}
+
+// An ideal head's pitches. They go past the 734, so a rival that the list had left out would show.
+pub fn ideal_pitches(lowest: F64) -> List<Pitch> {
+  var pitches = List<Pitch>()
+  for order, row in zero_rows() {
+    for i, zero in row {
+      pitches.push(Pitch { name: "({order},{i + 1})", hertz: lowest * zero / first_zero })
+    }
+  }
+
+  pitches
+}
+
+pub fn fitted_pitches(rows: [Fitted]) -> List<Pitch> {
+  rows.map(row => Pitch { name: row.name, hertz: row.hertz })
+}
+
+fn whole_cents(peak: F64, hertz: F64) -> F64 { (1200.0 * (peak / hertz).log2()).round() }
+
+// How many cents the peak is above each mode, with the mode's name, from the nearest outward.
+pub fn by_distance(pitches: [Pitch], peak: F64) -> List<(F64, Text)> {
+  pitches
+    .map(mode => (whole_cents(peak, mode.hertz), copy mode.name))
+    .sorted_by(((cents, _)) => cents.abs())
+}
+
+// The names of the modes that a peak's paragraph should offer a damper for.
+pub fn candidates(pitches: [Pitch], peak: F64) -> List<Text> {
+  cents = pitches.map(mode => whole_cents(peak, mode.hertz).abs())
+  best = cents.min_by(each => each) else panic("there are modes")
+  var names = List<Text>()
+  for i, mode in pitches {
+    if best <= 50.0 and cents[i] <= best + 25.0 { names.push(mode.name) }
+  }
+
+  names.sorted()
+}
+
+// The lines about raised (0,n) modes that should end a peak's paragraph.
+pub fn raised_lines(rows: [Fitted], peak: F64) -> List<Text> {
+  raisable = rows.filter(row => row.name.starts_with("(0,"))
+  if raisable.any(row => row.basis == "known") { return [] }
+  [likely] = candidates(fitted_pitches(rows), peak) else return []
+  var lines = List<Text>()
+  for row in raisable {
+    cents = whole_cents(peak, row.hertz)
+    if row.name != likely and 0.0 < cents <= 100.0 {
+      lines.push("  On a closed shell it may be {row.name}, raised {cents} cents by trapped air.\n")
+    }
+  }
+
+  lines
+}
+
+// How far the mode moves, at this fraction of the radius.
+pub fn movement(mode: Mode, fraction: F64) -> F64 {
+  Libm.jn(mode.diameters, fraction * mode.zero).abs()
 }
 
 // Draws from 1 to 20 different modes, in any order, with pitches that may be far from ideal.

@@ -7,8 +7,6 @@ import ./model
 import ./overtones { Overtones }
 import ./zeros { Zeros }
 
-const reference: [u8] = embed "../test/reference/zeros.txt"
-
 fn head_at(lowest: Hertz?, values: Str = "") -> Report {
   diameter = Diameter.read("14in") else panic("it's a diameter")
   known = values.words().map(word => Known.read(word) else panic("it's a known mode"))
@@ -16,37 +14,10 @@ fn head_at(lowest: Hertz?, values: Str = "") -> Report {
   Report { head: drumhead, fit: Fit.new(Overtones.find(), drumhead.all_known()) }
 }
 
-// The name and frequency of each mode of a head at 100 Hz, from mpmath's zeros.
-fn model_modes() -> List<(Text, F64)> {
-  var modes = List<(Text, F64)>()
-  for order, line in reference.utf8_lossy().lines() {
-    for i, word in line.words().list() {
-      zero = word.to_float() else panic("it's a number")
-      modes.push(("({order},{i + 1})", 100.0 * zero / 2.404825558))
-    }
-  }
-
-  modes
-}
-
-// The names of the modes that a peak's paragraph should offer a damper for.
-fn model_candidates(modes: [(Text, F64)], peak: F64) -> List<Text> {
-  cents = modes.map(((_, hertz)) => (1200.0 * (peak / hertz).ln() / F64(2).ln()).abs().round())
-  best = cents.min_by(each => each) else panic("there are modes")
-  var names = List<Text>()
-  for i, (name, _) in modes {
-    if best <= 50.0 and cents[i] <= best + 25.0 { names.push(name) }
-  }
-
-  names.sorted()
-}
-
-fn model_cents(cents: F64) -> Text { "{if cents < 0.0 { "-" } else { "+" }}{cents.abs()} cents" }
-
-fn expect_model_verdicts(results: Report, modes: [(Text, F64)], highest: F64, beyond: [Text] = []) {
+fn expect_model_verdicts(results: Report, modes: [model.Pitch], highest: F64, beyond: [Text] = []) {
   for step in 0..=300 {
     peak = highest / F64(1.012).powi(step)
-    expected = model_candidates(modes, peak)
+    expected = model.candidates(modes, peak)
     [text] = paragraphs(results, [peak]) else panic("one peak has one paragraph")
     rows = text.lines().filter(line => line.starts_with("  (") and not line.contains("is beyond"))
     offered = rows.map(line => "{line.trim().cut(' ').0}")
@@ -60,7 +31,7 @@ fn expect_model_verdicts(results: Report, modes: [(Text, F64)], highest: F64, be
 
 test "the printed verdicts agree with a plain model, from below the lowest pitch to 30 times it" {
   set_time_limit(120s)
-  expect_model_verdicts(head_at(100.0), model_modes(), 3000.0)
+  expect_model_verdicts(head_at(100.0), model.ideal_pitches(100.0), 3000.0)
 }
 
 test "so do those of a fitted head whose modes have swapped places" {
@@ -68,7 +39,7 @@ test "so do those of a fitted head whose modes have swapped places" {
   results = head_at(110.0, "5,1=428 0,3=440 1,1=180")
   rows = model.fitted(model.ideal_modes(), results.head.all_known()) else panic("it fits")
   beyond = rows.filter(row => row.basis == "beyond").map(row => copy row.name)
-  expect_model_verdicts(results, rows.map(row => (copy row.name, row.hertz)), 3609.5, beyond)
+  expect_model_verdicts(results, model.fitted_pitches(rows), 3609.5, beyond)
 }
 
 // There's a peak at every cent around (0,1), and from (2,2) to (5,1), so each limit is met from
@@ -76,23 +47,21 @@ test "so do those of a fitted head whose modes have swapped places" {
 test "the nearest mode, the lesser fits and their distances agree with the model" {
   set_time_limit(120s)
   results = head_at(100.0)
-  modes = model_modes().filter(((_, hertz)) => hertz < 500.0)
+  modes = model.ideal_pitches(100.0).filter(mode => mode.hertz < 500.0)
   for step in List.filled_by(121, i => i - 60) + List.filled_by(190, i => i + 2110) {
     peak = 100.0 * (F64(step) / 1200.0).exp2()
     [text] = paragraphs(results, [peak]) else panic("one peak has one paragraph")
-    by_distance = modes
-      .map(((name, hertz)) => ((1200.0 * (peak / hertz).log2()).round(), name))
-      .sorted_by(((cents, _)) => cents.abs())
+    by_distance = model.by_distance(modes, peak)
     (best, nearest) = by_distance[0]
     if best.abs() > 50.0 {
-      expect text.contains("It's {model_cents(best)} from the nearest, {nearest} at ")
+      expect text.contains("It's {model.signed(best)} cents from the nearest, {nearest} at ")
       expect text.contains("check that pitch") == (step < 0)
     } else if by_distance[1].0.abs() > best.abs() + 25.0 {
-      expect text.contains("likely {nearest}.") and text.contains(" {model_cents(best)} ")
+      expect text.contains("likely {nearest}.") and text.contains(" {model.signed(best)} cents ")
       lesser = by_distance[1..].filter(((cents, _)) => cents.abs() <= 50.0)
       expect text.count("It also fits") == lesser.size
       for (cents, name) in lesser {
-        expect text.contains("It also fits {name}, but less well, at {model_cents(cents)}.")
+        expect text.contains("It also fits {name}, but less well, at {model.signed(cents)} cents.")
       }
     } else {
       expect text.contains("AMBIGUOUS")
@@ -125,24 +94,12 @@ test "equally near rivals and lesser fits go in fitted order" {
 // Returns the most modes that any of them was said to be raised from.
 fn expect_model_raised_modes(results: Report, rows: [model.Fitted]) -> Int {
   raisable = rows.filter(row => row.name.starts_with("(0,"))
-  is_any_known = raisable.any(row => row.basis == "known")
-  pitches = rows.map(row => (copy row.name, row.hertz))
   var most = 0
   for base in raisable[..5] {
     for step in [-30, 0, 15, 30, 45, 60, 75, 90, 100, 101] {
       peak = base.hertz * ((F64(step) + 0.4) / 1200.0).exp2()
       [text] = paragraphs(results, [peak]) else panic("one peak has one paragraph")
-      names = model_candidates(pitches, peak)
-      var lines = List<Text>()
-      for row in raisable {
-        cents = (1200.0 * (peak / row.hertz).log2()).round()
-        if not is_any_known and names.size == 1 and names[0] != row.name and 0.0 < cents <= 100.0 {
-          lines.push(
-            "  On a closed shell it may be {row.name}, raised {cents} cents by trapped air.\n"
-          )
-        }
-      }
-
+      lines = model.raised_lines(rows, peak)
       expect text.ends_with(lines.join("")) and text.count("closed shell") == lines.size
       most = max(most, lines.size)
     }

@@ -2,7 +2,7 @@ import random
 import ./bessel { Libm }
 import ./fakes { Cached }
 import ./head { Diameter, Known }
-import ./model
+import ./model { movement }
 import ./overtones { Overtones }
 
 test "the whole fitted table agrees with the model, and has the ideal table's dampers" {
@@ -16,16 +16,11 @@ test "the whole fitted table agrees with the model, and has the ideal table's da
   expected = model.fitted(model.ideal_modes(), fitted.all_known()) else panic("it fits")
   expect rows.size == 734
   for i, mode in expected {
-    shift = "{if mode.shift < 0.0 { "-" } else { "+" }}{mode.shift.abs()}"
     expect rows[i][..8].join(" ")
       == "{mode.name} {mode.ratio.to_fixed(3)} {mode.hertz.to_fixed(1)} Hz "
-        + "{pitch.note(mode.hertz)} {shift} {mode.basis}"
+        + "{pitch.note(mode.hertz)} {model.signed(mode.shift)} {mode.basis}"
     expect plain_rows.any(row => row[0] == mode.name and row[6..] == rows[i][8..])
   }
-}
-
-fn movement(mode: Mode, fraction: F64) -> F64 {
-  Libm.jn(mode.diameters, fraction * mode.zero).abs()
 }
 
 test "wherever a random head's damper is printed, the mode moves at least half as much as it could"

@@ -1,7 +1,6 @@
 import ./bessel { BadValue, Libm }
 import ./fakes { Blank, Cached, Confused, Fault, Faulty, ShiftedAtFirst }
-
-const reference: [u8] = embed "../test/reference/zeros.txt"
+import ./model
 
 fn expect_same_rows(found: Zeros, expected: [List<F64>]) {
   expect found.rows.map(row => row.size) == expected.map(row => row.size)
@@ -11,10 +10,7 @@ fn expect_same_rows(found: Zeros, expected: [List<F64>]) {
 }
 
 test "every zero up to 77 agrees with mpmath's" {
-  text = reference.utf8() else panic("the reference is text")
-  expected =
-    text.lines().map(line => line.words().map(word => word.to_float() else panic("a zero")))
-  expect_same_rows(Zeros.find(77.0), expected)
+  expect_same_rows(Zeros.find(77.0), model.zero_rows())
 }
 
 test "a skipped, repeated or false zero doesn't interlace" {
