@@ -1,9 +1,6 @@
 import random
 import ./model
-
-fn fit_to(ideal: Overtones, values: Str) -> Fit {
-  Fit.new(ideal, values.words().map(word => Known.read(word) else panic("it's a known mode")))
-}
+import ./samples { fit_to }
 
 fn names(modes: [Mode]) -> Text { modes.map(mode => mode.name()).join(" ") }
 

@@ -5,6 +5,7 @@ import server/scenarios { CommandResult, run_command }
 import ./bessel { Libm }
 import ./fakes { Cached, Confused, Shifted, Stuck, StuckLater }
 import ./model
+import ./samples
 
 fn with_tool(scene: fn()) { scenarios.run(main, autostart: false, scene) }
 
@@ -468,7 +469,7 @@ fn draw_options(edit rng: random.Rng, known: [Known]) -> Options {
   uses_lowest = known.size > 1 and rng.below(2) == 0
   Options {
     peaks: [known[0].hertz],
-    diameter: Diameter.read("14in") else panic("it's a diameter"),
+    diameter: samples.diameter("14in"),
     lowest: known.first_where(given => uses_lowest and given.is_lowest())?.hertz,
     known: known.filter(given => not (uses_lowest and given.is_lowest())),
     count: 1 + rng.below(4),
@@ -486,8 +487,7 @@ test "a random fit gets the model's caution, and the rest of its report is uncha
     known = model.draw_known(edit rng, modes)
     rows = model.fitted(modes, known) else continue
     options = draw_options(edit rng, known)
-    drumhead = Head { diameter: options.diameter, lowest: options.lowest, known: options.known }
-    results = Report { head: drumhead, fit: Fit.new(ideal, known) }
+    results = samples.fitted_report(ideal, known)
     var expected: List<Text> = [results.overtone_table(options.count)]
     if model.caution(rows) is some(caution) {
       expected.push(caution)

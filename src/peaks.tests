@@ -1,18 +1,10 @@
 import random
 import ./bessel { Libm }
 import ./fakes { Cached }
-import ./fit { Fit }
-import ./head { Diameter, Head, Known }
 import ./model
 import ./overtones { Overtones }
+import ./samples { fit_to, fitted_report, ideal_report }
 import ./zeros { Zeros }
-
-fn head_at(lowest: Hertz?, values: Str = "") -> Report {
-  diameter = Diameter.read("14in") else panic("it's a diameter")
-  known = values.words().map(word => Known.read(word) else panic("it's a known mode"))
-  drumhead = Head { diameter, lowest, known }
-  Report { head: drumhead, fit: Fit.new(Overtones.find(), drumhead.all_known()) }
-}
 
 fn expect_model_verdicts(results: Report, modes: [model.Pitch], highest: F64, beyond: [Text] = []) {
   for step in 0..=300 {
@@ -31,13 +23,14 @@ fn expect_model_verdicts(results: Report, modes: [model.Pitch], highest: F64, be
 
 test "the printed verdicts agree with a plain model, from below the lowest pitch to 30 times it" {
   set_time_limit(120s)
-  expect_model_verdicts(head_at(100.0), model.ideal_pitches(100.0), 3000.0)
+  expect_model_verdicts(ideal_report(Overtones.find(), 100.0), model.ideal_pitches(100.0), 3000.0)
 }
 
 test "so do those of a fitted head whose modes have swapped places" {
   set_time_limit(120s)
-  results = head_at(110.0, "5,1=428 0,3=440 1,1=180")
-  rows = model.fitted(model.ideal_modes(), results.head.all_known()) else panic("it fits")
+  known = samples.known("0,1=110 5,1=428 0,3=440 1,1=180")
+  results = fitted_report(Overtones.find(), known)
+  rows = model.fitted(model.ideal_modes(), known) else panic("it fits")
   beyond = rows.filter(row => row.basis == "beyond").map(row => copy row.name)
   expect_model_verdicts(results, model.fitted_pitches(rows), 3609.5, beyond)
 }
@@ -46,7 +39,7 @@ test "so do those of a fitted head whose modes have swapped places" {
 // both sides.
 test "the nearest mode, the lesser fits and their distances agree with the model" {
   set_time_limit(120s)
-  results = head_at(100.0)
+  results = ideal_report(Overtones.find(), 100.0)
   modes = model.ideal_pitches(100.0).filter(mode => mode.hertz < 500.0)
   for step in List.filled_by(121, i => i - 60) + List.filled_by(190, i => i + 2110) {
     peak = 100.0 * (F64(step) / 1200.0).exp2()
@@ -70,17 +63,17 @@ test "the nearest mode, the lesser fits and their distances agree with the model
 }
 
 test "a peak below the lowest pitch puts that pitch in doubt" {
-  expect paragraphs(head_at(110.0), [90.0])[0].contains("check that pitch")
+  expect paragraphs(ideal_report(Overtones.find(), 110.0), [90.0])[0].contains("check that pitch")
 }
 
 test "a peak below a known (0,1) only puts it in doubt if it's below every other mode too" {
-  results = head_at(110.0, "1,1=95 2,1=160")
+  results = fitted_report(Overtones.find(), samples.known("0,1=110 1,1=95 2,1=160"))
   expect paragraphs(results, [90.0])[0].contains("check that pitch")
   expect paragraphs(results, [103.0])[0].contains("It may be a shifted overtone")
 }
 
 test "equally near rivals and lesser fits go in fitted order" {
-  results = head_at(110.0, "2,2=408 0,3=404 5,1=397")
+  results = fitted_report(Overtones.find(), samples.known("0,1=110 2,2=408 0,3=404 5,1=397"))
   [rivals, lesser] = paragraphs(results, [406.0, 397.0]) else panic("two peaks have two paragraphs")
   expect rivals.lines()[2..].map(line => line.words().list()[..4].join(" "))
     == ["(0,3) 404.0 Hz +9", "(2,2) 408.0 Hz -9"]
@@ -110,6 +103,7 @@ fn expect_model_raised_modes(results: Report, rows: [model.Fitted]) -> Int {
 
 test "the raised modes that are named on random fits agree with the model" with Libm = Cached {} {
   set_time_limit(120s)
+  ideal = Overtones.find()
   modes = model.ideal_modes()
   var rng = random.new(3), fits_with_lines = 0
   for _ in 0..300 {
@@ -118,7 +112,7 @@ test "the raised modes that are named on random fits agree with the model" with 
       model.draw_known(edit rng, modes).filter(given => given.diameters > 0 or not is_closed_shell)
     if known.is_empty() { continue }
     rows = model.fitted(modes, known) else continue
-    results = head_at(none, known.map(given => "{given}").join(" "))
+    results = fitted_report(ideal, known)
     if expect_model_raised_modes(results, rows) > 0 { fits_with_lines += 1 }
   }
 
@@ -127,13 +121,14 @@ test "the raised modes that are named on random fits agree with the model" with 
 
 // The fit falls from (2,1) to (5,1), which puts (0,3) just under (0,2).
 test "two raised modes are both named, in fitted order" with Libm = Cached {} {
-  results = head_at(none, "2,1=300 5,1=294 3,2=308 3,3=420")
-  rows = model.fitted(model.ideal_modes(), results.head.all_known()) else panic("it fits")
+  known = samples.known("2,1=300 5,1=294 3,2=308 3,3=420")
+  results = fitted_report(Overtones.find(), known)
+  rows = model.fitted(model.ideal_modes(), known) else panic("it fits")
   expect expect_model_raised_modes(results, rows) == 2
 }
 
 test "a peak among the crowded overtones is ambiguous, and none is named" {
-  text = paragraphs(head_at(100.0), [each(3000.1, 20_000.0, 1e300)])[0]
+  text = paragraphs(ideal_report(Overtones.find(), 100.0), [each(3000.1, 20_000.0, 1e300)])[0]
   expect text.contains("AMBIGUOUS. It's over 30 times") and not text.contains("Damper")
 }
 
@@ -157,7 +152,7 @@ test "the list reaches past every rival of the highest peak that's compared with
 
 // These are about the flattest and the steepest lines that the limit on shifts allows.
 test "a fitted head's overtones are crowded there too, and the list reaches past every rival" {
-  fitted = head_at(100.0, each("0,4=980 3,3=991.7", "0,4=246 3,3=361.5")).fit
+  fitted = fit_to(Overtones.find(), "0,1=100 {each("0,4=980 3,3=991.7", "0,4=246 3,3=361.5")}")
   limit = fitted.hertz_at(crowded_ratio)
   pitches = fitted.modes.map(mode => fitted.hertz(mode))
   var widest = 0
@@ -172,7 +167,7 @@ test "a fitted head's overtones are crowded there too, and the list reaches past
 }
 
 test "different peaks with one likely match bring a caution, and a repeated peak doesn't" {
-  results = head_at(110.0)
+  results = ideal_report(Overtones.find(), 110.0)
   expect paragraphs(results, [176.0, 235.0, 178.0])[3..] == [
     "CAUTION: 176 Hz and 178 Hz match the same overtone, (1,1).\n"
       + "  Uneven tension can split it in two. If the head is even, only one is it.\n",
