@@ -9,8 +9,57 @@ import ./samples
 
 fn with_tool(scene: fn()) { scenarios.run(main, autostart: false, scene) }
 
+const peaks_closing = """
+  A peak fits an overtone if it's within 50 cents, and is ambiguous if a
+  second overtone is no more than 25 cents further away. Even a likely match
+  is a guess, so test it with tape or a fingertip before you cut or glue.
+
+  """
+
+const closing = """
+  Mode (2,1) has 2 still lines across the head and 1 still circle, counting
+  the rim. A note's + or - is in cents, and 100 cents make a semitone.
+
+  "Damper" is the distance from the center at which the mode moves most.
+  "Or at" is a weaker spot nearer the rim, which spares more of the lowest
+  pitch. A mode with still lines can turn to dodge one damper. If the ring
+  stays, add a second at the same distance, "Pair" degrees around the head.
+
+  A real drum is not ideal. The air that the head has to move lowers its
+  pitches, the low ones most. Air trapped in the shell raises the (0,n) modes,
+  and the shell and a second head add peaks of their own. These shifts can be
+  over a semitone. The lowest pitch has to be the thud of a hit at the center:
+  on a kettledrum, the note that you hear is (1,1), well above it.
+
+  """
+
+fn fitted_closing(first_known: Str) -> Text {
+  """
+    "Ratio" is to {first_known}. "Shift" is in cents from an ideal head with that {first_known}.
+    A pitch "between" your known modes is surer than one "beyond" them, but a
+    misnamed mode spoils both.
+
+    """
+}
+
+// The opening, and then the paragraphs that close a report. A fitted one names its first known
+// mode.
+fn whole_report(opening: Str, first_known: Str? = none) -> Text {
+  var paragraphs: List<Text> = [opening]
+  if opening.contains("\nPeak at ") { paragraphs.push(peaks_closing) }
+  paragraphs.push(closing)
+  if first_known is some(name) { paragraphs.push(fitted_closing(name)) }
+  paragraphs.join("\n")
+}
+
+fn expect_report(arguments: Str, opening: Str, first_known: Str? = none) {
+  with_tool(() => {
+    expect run_command(arguments) == CommandResult { stdout: whole_report(opening, first_known) }
+  })
+}
+
 test "the overtones are listed with their notes and dampers" with scenarios {
-  table = """
+  opening = """
     An ideal 14 in head whose lowest pitch is 110.0 Hz:
 
     Mode   Ratio  Frequency  Note      Damper    Or at  Pair
@@ -20,14 +69,16 @@ test "the overtones are listed with their notes and dampers" with scenarios {
     (0,2)  2.295   252.5 Hz  B3 +39    center  4.86 in     -
 
     """
-  with_tool(() => {
-    expect run_command("--diameter 14in --lowest 110 --count 4")
-      == CommandResult { stdout: "{table}\n{report.explanation}" }
-  })
+  expect_report("--diameter 14in --lowest 110 --count 4", opening)
 }
 
 test "each peak gets a verdict, in the order given" with scenarios {
-  verdicts = """
+  opening = """
+    An ideal 35.5 cm head whose lowest pitch is 110.0 Hz:
+
+    Mode   Ratio  Frequency  Note   Damper  Or at  Pair
+    (0,1)  1.000   110.0 Hz  A2 +0  center      -     -
+
     Peak at 399 Hz (G4 +31): AMBIGUOUS. It fits 2 overtones about equally well.
       Mode   Frequency    Peak is   Damper    Or at  Pair
       (5,1)   401.2 Hz  -10 cents  13.0 cm        -   18°
@@ -43,11 +94,7 @@ test "each peak gets a verdict, in the order given" with scenarios {
       It also fits (0,3), but less well, at -48 cents.
 
     """
-  with_tool(() => {
-    result = run_command("-d 35.5cm -l 110 -n 1 399 205 385")
-    expect result.exit_code == 0 and result.stderr == ""
-    expect result.stdout.ends_with("\n{verdicts}\n{peaks.explanation}\n{report.explanation}")
-  })
+  expect_report("-d 35.5cm -l 110 -n 1 399 205 385", opening)
 }
 
 test "a damper is given in the diameter's unit, and isn't rounded onto the rim" with scenarios {
@@ -98,18 +145,8 @@ test "a measurement that makes no sense is refused" with scenarios {
   })
 }
 
-fn fitted_closing(first: Str) -> Text {
-  """
-    {report.explanation}
-    "Ratio" is to {first}. "Shift" is in cents from an ideal head with that {first}.
-    A pitch "between" your known modes is surer than one "beyond" them, but a
-    misnamed mode spoils both.
-
-    """
-}
-
 test "any known mode gives the fitted table, even if it's only (0,1)" with scenarios {
-  table = """
+  opening = """
     Your 14 in head, fitted to 1 known mode:
 
     Mode   Ratio  Frequency  Note   Shift  Basis    Damper  Or at  Pair
@@ -117,17 +154,7 @@ test "any known mode gives the fitted table, even if it's only (0,1)" with scena
     (1,1)  1.593   175.3 Hz  F3 +6     +0  beyond  3.36 in      -   90°
 
     """
-  with_tool(() => {
-    expect run_command("-d 14in -k 0,1=110 -n 2")
-      == CommandResult { stdout: "{table}\n{fitted_closing("(0,1)")}" }
-  })
-}
-
-fn expect_fitted_report(arguments: Str, opening: Str, first: Str) {
-  with_tool(() => {
-    expect run_command(arguments)
-      == CommandResult { stdout: "{opening}\n{peaks.explanation}\n{fitted_closing(first)}" }
-  })
+  expect_report("-d 14in -k 0,1=110 -n 2", opening, first_known: "(0,1)")
 }
 
 test "peaks are judged against the fitted pitches" with scenarios {
@@ -177,10 +204,10 @@ test "peaks are judged against the fitted pitches" with scenarios {
       It's below the lowest pitch that you gave, so check that pitch.
 
     """
-  expect_fitted_report(
+  expect_report(
     "--diameter 14in --lowest 110 --known 3,1=328.3 --known 1,1=187.4 259.3 395.6 457 444 176 100",
     opening,
-    "(0,1)",
+    first_known: "(0,1)",
   )
 }
 
@@ -212,7 +239,7 @@ test "one known mode can stand in for the lowest pitch" with scenarios {
       Uneven tension can split it in two. If the head is even, only one is it.
 
     """
-  expect_fitted_report("-d 26in -k 1,1=150 -n 3 150 152 80 2825", opening, "(1,1)")
+  expect_report("-d 26in -k 1,1=150 -n 3 150 152 80 2825", opening, first_known: "(1,1)")
 }
 
 test "a kettledrum's higher modes follow the line through its known ones" with scenarios {
@@ -239,7 +266,11 @@ test "a kettledrum's higher modes follow the line through its known ones" with s
       (0,3)   427.7 Hz  +25 cents   center  26.3 cm     -
 
     """
-  expect_fitted_report("-d 65cm -k 1,1=150 -k 2,1=227 -k 3,1=298 -n 7 366 434", opening, "(1,1)")
+  expect_report(
+    "-d 65cm -k 1,1=150 -k 2,1=227 -k 3,1=298 -n 7 366 434",
+    opening,
+    first_known: "(1,1)",
+  )
 }
 
 test "fitted modes can swap places, and crowding follows the fit" with scenarios {
@@ -271,10 +302,10 @@ test "fitted modes can swap places, and crowding follows the fit" with scenarios
       Overtones are so crowded there that several fit any peak equally well.
 
     """
-  expect_fitted_report(
+  expect_report(
     "-d 355mm -k 5,1=428 -k 0,1=110 -k 0,3=440 -k 1,1=180 -n 9 440 428 3700",
     opening,
-    "(0,1)",
+    first_known: "(0,1)",
   )
 }
 
@@ -295,7 +326,7 @@ test "modes with equal pitches go in ideal order, and neither is likely" with sc
       (0,2)   260.0 Hz  +0 cents   center  4.86 in     -
 
     """
-  expect_fitted_report("-d 14in -k 0,2=260 -k 2,1=260 -n 5 260", opening, "(2,1)")
+  expect_report("-d 14in -k 0,2=260 -k 2,1=260 -n 5 260", opening, first_known: "(2,1)")
 }
 
 test "a known mode with an unusual shift brings a caution" with scenarios {
@@ -317,7 +348,7 @@ test "a known mode with an unusual shift brings a caution" with scenarios {
       (4,1) is beyond your known modes, so its pitch is less certain.
 
     """
-  expect_fitted_report("-d 14in -l 110 -k 2,1=175.3 -n 3 234.9", opening, "(0,1)")
+  expect_report("-d 14in -l 110 -k 2,1=175.3 -n 3 234.9", opening, first_known: "(0,1)")
 }
 
 test "shifts of -200 and +500 cents aren't unusual" with scenarios {
@@ -337,10 +368,7 @@ test "shifts of -200 and +500 cents aren't unusual" with scenarios {
     (5,1)  4.870   535.7 Hz  C5 +41   +500  known    5.12 in        -    18°
 
     """
-  with_tool(() => {
-    expect run_command("-d 14in -l 110 -k 1,1=156.12 -k 5,1=535.66 -n 10")
-      == CommandResult { stdout: "{opening}\n{fitted_closing("(0,1)")}" }
-  })
+  expect_report("-d 14in -l 110 -k 1,1=156.12 -k 5,1=535.66 -n 10", opening, first_known: "(0,1)")
 }
 
 test "the caution is for the first unusual mode, even if it isn't listed" with scenarios {
@@ -354,10 +382,11 @@ test "the caution is for the first unusual mode, even if it isn't listed" with s
       Check the names of all your known modes before you trust this fit.
 
     """
-  with_tool(() => {
-    expect run_command("-d 26in -k 5,1=485.61 -k 2,1=268.52 -k 1,1=150 -n 1")
-      == CommandResult { stdout: "{opening}\n{fitted_closing("(1,1)")}" }
-  })
+  expect_report(
+    "-d 26in -k 5,1=485.61 -k 2,1=268.52 -k 1,1=150 -n 1",
+    opening,
+    first_known: "(1,1)",
+  )
 }
 
 test "a likely match names a (0,n) mode that a closed shell may have raised" with scenarios {
@@ -400,10 +429,10 @@ test "a likely match names a (0,n) mode that a closed shell may have raised" wit
       Uneven tension can split it in two. If the head is even, only one is it.
 
     """
-  expect_fitted_report(
+  expect_report(
     "-d 26in -k 1,1=150 -k 2,1=227 -k 3,1=298 -n 4 441 438 252 434 448",
     opening,
-    "(1,1)",
+    first_known: "(1,1)",
   )
 }
 
@@ -434,10 +463,10 @@ test "a closed shell may raise a mode by 100 cents, and no more" with scenarios 
       Uneven tension can split it in two. If the head is even, only one is it.
 
     """
-  expect_fitted_report(
+  expect_report(
     "-d 65cm -k 1,1=150 -k 2,1=198 -k 3,1=222.39 -k 5,1=330 -n 5 217.78 217.84",
     opening,
-    "(1,1)",
+    first_known: "(1,1)",
   )
 }
 
@@ -457,10 +486,10 @@ test "once a (0,n) mode is known, none is said to be raised by a closed shell" w
       (5,1) is beyond your known modes, so its pitch is less certain.
 
     """
-  expect_fitted_report(
+  expect_report(
     "-d 26in -k 1,1=150 -k 2,1=227 -k 0,2=249 -k 3,1=298 -n 4 441",
     opening,
-    "(1,1)",
+    first_known: "(1,1)",
   )
 }
 
@@ -497,8 +526,8 @@ test "a random fit gets the model's caution, and the rest of its report is uncha
     }
 
     expected += peaks.paragraphs(results, options.peaks)
-    expected += [peaks.explanation, report.explanation, results.fit_explanation()]
-    expect report_text(options) == expected.join("\n")
+    first_known = results.fit.first_known().name()
+    expect report_text(options) == whole_report(expected.join("\n"), first_known)
   }
 
   expect cautioned >= 10 and uncautioned >= 10
@@ -607,14 +636,11 @@ test "a ruler's marks are used in the table and under the peaks" with scenarios 
       It may be a shifted overtone, or come from the shell, air or hardware.
 
     """
-  with_tool(() => {
-    expect run_command("--diameter 14in --lowest 110 --ruler 1/8 176 399 205")
-      == CommandResult { stdout: "{opening}\n{peaks.explanation}\n{report.explanation}" }
-  })
+  expect_report("--diameter 14in --lowest 110 --ruler 1/8 176 399 205", opening)
 }
 
 test "the columns are as wide as their marks need" with scenarios {
-  table = """
+  opening = """
     An ideal 14 in head whose lowest pitch is 110.0 Hz:
 
     Mode   Ratio  Frequency  Note         Damper       Or at   Pair
@@ -632,10 +658,7 @@ test "the columns are as wide as their marks need" with scenarios {
     (6,1)  4.132   454.5 Hz  A#4 -44   5 5/16 in           -    15°
 
     """
-  with_tool(() => {
-    expect run_command("-d 14in -l 110 -r 1/16")
-      == CommandResult { stdout: "{table}\n{report.explanation}" }
-  })
+  expect_report("-d 14in -l 110 -r 1/16", opening)
 }
 
 test "a fitted head's dampers are at the marks too" with scenarios {
@@ -661,15 +684,15 @@ test "a fitted head's dampers are at the marks too" with scenarios {
       (4,1) is beyond your known modes, so its pitch is less certain.
 
     """
-  expect_fitted_report(
+  expect_report(
     "-d 14in -l 110 -k 1,1=187.4 -k 3,1=328.3 -n 7 -r 1/4 259.3 395.6",
     opening,
-    "(0,1)",
+    first_known: "(0,1)",
   )
 }
 
 test "the diameter stays in decimals, and a mark under an inch is only a fraction" with scenarios {
-  table = """
+  opening = """
     An ideal 6.5 in head whose lowest pitch is 300.0 Hz:
 
     Mode   Ratio  Frequency  Note         Damper       Or at  Pair
@@ -681,14 +704,11 @@ test "the diameter stays in decimals, and a mark under an inch is only a fractio
     (1,2)  2.917   875.2 Hz  A5 -9      27/32 in  2 15/32 in   90°
 
     """
-  with_tool(() => {
-    expect run_command("-d 6.5in -l 300 -n 6 -r 1/32")
-      == CommandResult { stdout: "{table}\n{report.explanation}" }
-  })
+  expect_report("-d 6.5in -l 300 -n 6 -r 1/32", opening)
 }
 
 test "a repeated ruler or lowest pitch takes its last value" with scenarios {
-  table = """
+  opening = """
     Your 26 in head, fitted to 2 known modes:
 
     Mode   Ratio  Frequency  Note     Shift  Basis     Damper  Or at  Pair
@@ -700,10 +720,7 @@ test "a repeated ruler or lowest pitch takes its last value" with scenarios {
     (1,2)  3.154   283.9 Hz  C#4 +41   +135  beyond  3 1/2 in  10 in   90°
 
     """
-  with_tool(() => {
-    expect run_command("-d 26in -r 1/8 -l 80 -l 90 -k 1,1=150 -n 6 -r 1/2")
-      == CommandResult { stdout: "{table}\n{fitted_closing("(0,1)")}" }
-  })
+  expect_report("-d 26in -r 1/8 -l 80 -l 90 -k 1,1=150 -n 6 -r 1/2", opening, first_known: "(0,1)")
 }
 
 test "any other mark is refused, and so is a ruler with a metric diameter" with scenarios {
@@ -749,7 +766,7 @@ test "a distance stays in decimals only if its mark is no place for a damper" wi
 }
 
 test "a mark where the mode moves under half as much isn't used" with scenarios {
-  table = """
+  opening = """
     An ideal 6 in head whose lowest pitch is 110.0 Hz:
 
     Mode    Ratio  Frequency  Note       Damper     Or at   Pair
@@ -802,10 +819,7 @@ test "a mark where the mode moves under half as much isn't used" with scenarios 
     (1,6)   8.157   897.3 Hz  A5 +34    0.28 in   2.76 in    90°
 
     """
-  with_tool(() => {
-    expect run_command("-d 6in -l 110 -r 1/2 -n 47")
-      == CommandResult { stdout: "{table}\n{report.explanation}" }
-  })
+  expect_report("-d 6in -l 110 -r 1/2 -n 47", opening)
 }
 
 test "a broken library gives an error and no report"
