@@ -16,6 +16,7 @@ test "a measurement that makes no sense is refused" with scenarios {
       ("-d 14in -l 110 176 0", "PEAK"),
       ("-d 14in -l 110 F3", "PEAK"),
       ("-d 14in", "--lowest"),
+      ("-d 14in 176", "--lowest is needed"),
       ("-d 14in -l 110 -n 735", "five octaves"),
     ] {
       result = run_command(arguments)

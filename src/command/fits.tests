@@ -185,3 +185,28 @@ test "modes with equal pitches go in ideal order, and neither is likely" with sc
     """
   expect_report("-d 14in -k 0,2=260 -k 2,1=260 -n 5 260", opening, first_known: "(2,1)")
 }
+
+test "only a peak below every mode puts a known (0,1) in doubt" with scenarios {
+  opening = """
+    Your 14 in head, fitted to 3 known modes:
+
+    Mode   Ratio  Frequency  Note     Shift  Basis   Damper  Or at  Pair
+    (1,1)  0.864    95.0 Hz  F#2 +46  -1060  known  3.36 in      -   90°
+    (0,1)  1.000   110.0 Hz  A2 +0       +0  known   center      -     -
+    (2,1)  1.455   160.0 Hz  D#3 +49   -665  known  4.16 in      -   45°
+
+    CAUTION: your (1,1) has a shift of -1060 cents, which is unusual.
+      Check the names of all your known modes before you trust this fit.
+      On a closed shell, leave out --lowest and every other (0,n) mode.
+
+    Peak at 90 Hz (F#2 -47): NO MATCH. It fits no overtone within 50 cents.
+      It's -94 cents from the nearest, (1,1) at 95.0 Hz.
+      It's below the lowest pitch that you gave, so check that pitch.
+
+    Peak at 103 Hz (G#2 -14): NO MATCH. It fits no overtone within 50 cents.
+      It's -114 cents from the nearest, (0,1) at 110.0 Hz.
+      It may be a shifted overtone, or come from the shell, air or hardware.
+
+    """
+  expect_report("-d 14in -l 110 -k 1,1=95 -k 2,1=160 -n 3 90 103", opening, first_known: "(0,1)")
+}

@@ -105,3 +105,31 @@ test "once a (0,n) mode is known, none is said to be raised by a closed shell" w
     first_known: "(1,1)",
   )
 }
+
+test "two raised modes go in fitted order, after the lesser fits" with scenarios {
+  opening = """
+    Your 14 in head, fitted to 4 known modes:
+
+    Mode   Ratio  Frequency  Note     Shift  Basis    Damper  Or at  Pair
+    (0,1)  0.468   140.5 Hz  C#3 +23     +0  beyond   center      -     -
+    (1,1)  0.746   223.8 Hz  A3 +30      +0  beyond  3.36 in      -   90°
+
+    CAUTION: your (5,1) has a shift of -962 cents, which is unusual.
+      Check the names of all your known modes before you trust this fit.
+
+    Peak at 308 Hz (D#4 -17): likely (3,2).
+      Mode   Frequency   Peak is   Damper    Or at  Pair
+      (3,2)   308.0 Hz  +0 cents  3.01 in  5.75 in   30°
+      It also fits (0,2), but less well, at +49 cents.
+      It also fits (2,1), but less well, at +46 cents.
+      It also fits (6,1), but less well, at -34 cents.
+      On a closed shell it may be (0,3), raised 79 cents by trapped air.
+      On a closed shell it may be (0,2), raised 49 cents by trapped air.
+
+    """
+  expect_report(
+    "-d 14in -k 2,1=300 -k 5,1=294 -k 3,2=308 -k 3,3=420 -n 2 308",
+    opening,
+    first_known: "(2,1)",
+  )
+}

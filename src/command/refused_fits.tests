@@ -41,6 +41,15 @@ test "a refusal that a raised (0,1) may have caused says to leave it out" with s
   })
 }
 
+test "with no (0,n) mode known, a refusal gives no advice on closed shells" with scenarios {
+  with_tool(() => {
+    expect run_command("-d 14in -k 1,1=160 -k 2,2=690 -k 5,1=720 -k 1,3=215") == CommandResult {
+      exit_code: 2,
+      stderr: "drumhead: --known: a mode may be misnamed, since (4,2) would have no positive pitch\n",
+    }
+  })
+}
+
 test "whenever a name is blamed, the advice on closed shells follows just if a (0,n) mode is known"
     with Libm = Cached {}, Log = FakeLog.new(), Stdout, Console = FakeStdout.new() {
   set_time_limit(120s)

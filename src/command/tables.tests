@@ -41,3 +41,27 @@ test "a low frequency isn't rounded to nothing, or onto its neighbors" with scen
     }
   })
 }
+
+test "a tiny head with a very low pitch gets more decimal places" with scenarios {
+  opening = """
+    An ideal 12 mm head whose lowest pitch is 1.10 Hz:
+
+    Mode   Ratio  Frequency  Note      Damper   Or at  Pair
+    (0,1)  1.000    1.10 Hz  C#-4 +27  center       -     -
+    (1,1)  1.593    1.75 Hz  A-4 +34     3 mm       -   90°
+    (2,1)  2.136    2.35 Hz  D-3 +41     4 mm       -   45°
+    (0,2)  2.295    2.52 Hz  E-3 -34   center    4 mm     -
+    (3,1)  2.653    2.92 Hz  F#-3 +17    4 mm       -   30°
+    (1,2)  2.917    3.21 Hz  G#-3 -19    2 mm  4.6 mm   90°
+
+    Peak at 2.05 Hz (C-3 +5): NO MATCH. It fits no overtone within 50 cents.
+      It's -236 cents from the nearest, (2,1) at 2.35 Hz.
+      It may be a shifted overtone, or come from the shell, air or hardware.
+
+    Peak at 3.2 Hz (G#-3 -24): likely (1,2).
+      Mode   Frequency   Peak is  Damper   Or at  Pair
+      (1,2)    3.21 Hz  -5 cents    2 mm  4.6 mm   90°
+
+    """
+  expect_report("-d 12mm -l 1.1 -n 6 2.05 3.2", opening)
+}
