@@ -37,9 +37,9 @@ pub spec fn is_clear(zeros: Zeros, mode: Mode, from: F64, to: F64) -> Bool {
   room = 0.5 / mode.zero
   -room <= from
     and to < 1.0 - room
-    and (mode.diameters == 0 or room < from)
-    and 0 <= mode.diameters < zeros.rows.size
-    and every zero in zeros.rows[mode.diameters] {
+    and (mode.shape.diameters == 0 or room < from)
+    and 0 <= mode.shape.diameters < zeros.rows.size
+    and every zero in zeros.rows[mode.shape.diameters] {
       to < zero / mode.zero - room or zero / mode.zero + room < from
     }
 }
@@ -47,7 +47,7 @@ pub spec fn is_clear(zeros: Zeros, mode: Mode, from: F64, to: F64) -> Bool {
 // Whether the stretch between these fractions of the radius is a leeway from anywhere that's still.
 fn is_between_circles(mode: Mode, row: [F64], from: F64, to: F64) -> Bool {
   room = leeway(mode)
-  to < 1.0 - room and (mode.diameters == 0 or room < from) and row.all(zero => {
+  to < 1.0 - room and (mode.shape.diameters == 0 or room < from) and row.all(zero => {
     circle = zero / mode.zero
     to < circle - room or circle + room < from
   })
@@ -67,13 +67,13 @@ pub fn Spots.find(zeros: Zeros, mode: Mode) -> Spots {
 
   claim if succeeds { bessel.value never failed }
 
-  order = mode.diameters
+  order = mode.shape.diameters
   row = zeros.rows[order]
   strongest = crest_before(order, row, 0) / mode.zero
-  outermost = if mode.circles == 1 {
+  outermost = if mode.shape.circles == 1 {
     strongest
   } else {
-    crest_before(order, row, mode.circles - 1) / mode.zero
+    crest_before(order, row, mode.shape.circles - 1) / mode.zero
   }
 
   if not (0.0 <= strongest <= outermost < 1.0) { fail NoCrest { order } }
@@ -85,7 +85,9 @@ pub fn Spots.find(zeros: Zeros, mode: Mode) -> Spots {
 }
 
 // How far the mode moves, at this fraction of the radius.
-fn swing(mode: Mode, spot: F64) -> F64 { bessel.value(mode.diameters, spot * mode.zero).abs() }
+fn swing(mode: Mode, spot: F64) -> F64 {
+  bessel.value(mode.shape.diameters, spot * mode.zero).abs()
+}
 
 // Where a mode has less than this share of its crest's swing, a damper may change the ring so
 // little that she rules out the right mode.
@@ -101,10 +103,10 @@ pub fn can_stand_in(zeros: Zeros, mode: Mode, crest: F64, spot: F64) -> Bool {
   // By the library's own values, the mode moves at least half as much there as on the crest.
   claim if succeeds and result {
     any bessel.value(order, x) returned there {
-      order == mode.diameters
+      order == mode.shape.diameters
         and identical(x, spot * mode.zero)
         and any bessel.value(crest_order, crest_x) returned most {
-          crest_order == mode.diameters
+          crest_order == mode.shape.diameters
             and identical(crest_x, crest * mode.zero)
             and there.abs() >= 0.5 * most.abs()
         }
@@ -121,12 +123,12 @@ pub fn can_stand_in(zeros: Zeros, mode: Mode, crest: F64, spot: F64) -> Bool {
   }
 
   0.0 <= spot
-    and is_between_circles(mode, zeros.rows[mode.diameters], spot, spot)
+    and is_between_circles(mode, zeros.rows[mode.shape.diameters], spot, spot)
     and swing(mode, spot) >= least_swing * swing(mode, crest)
 }
 
 // A mode with still lines can turn until one of them lies under a single damper. A second damper
 // this many degrees around the head is then on a crest.
 pub fn second_damper_degrees(mode: Mode) -> F64? {
-  if mode.diameters == 0 { none } else { 90.0 / F64(mode.diameters) }
+  if mode.shape.diameters == 0 { none } else { 90.0 / F64(mode.shape.diameters) }
 }

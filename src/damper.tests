@@ -13,7 +13,7 @@ test "the spots are at the textbook's crests" {
     ("(2,1)", 3.05424, 3.05424),
     ("(1,3)", 1.84118, 8.53632),
   ] {
-    mode = table.modes.first_where(each => each.name() == name) else panic("it's listed")
+    mode = table.modes.first_where(each => "{each.shape}" == name) else panic("it's listed")
     spots = Spots.find(table.zeros, mode)
     expect (spots.strongest * mode.zero - strongest).abs() < 1e-5
     expect (spots.outermost * mode.zero - outermost).abs() < 1e-5
@@ -48,7 +48,7 @@ test "a spot can stand in for a crest, unless it's off the head or the mode move
     // It's only still at the center and 25.417, but only has half its swing from 19.2 to 24.4.
     ("(20,1)", [19.2, 20.0, 22.2, 24.4], [0.0, 1.0, 10.0, 16.3, 19.19, 24.41, 24.93, 25.42, 27.0]),
   ] {
-    mode = table.modes.first_where(each => each.name() == name) else panic("it's listed")
+    mode = table.modes.first_where(each => "{each.shape}" == name) else panic("it's listed")
     crest = Spots.find(table.zeros, mode).outermost
     for x in usable { expect can_stand_in(table.zeros, mode, crest, x / mode.zero) }
     for x in unusable {
@@ -80,7 +80,7 @@ test "a library that gives only zeros doesn't put a damper on the rim" {
   table = Overtones.find()
   mode = table.modes[each(1, 3, 5)]
   with Libm = Stuck { value: 0.0 } {
-    expect Spots.find(table.zeros, mode) fails NoCrest { order: mode.diameters }
+    expect Spots.find(table.zeros, mode) fails NoCrest { order: mode.shape.diameters }
   }
 }
 

@@ -32,12 +32,12 @@ fn misnamed_text(drumhead: Head, evidence: Str) -> Text {
 pub fn Refusal.reason(self, drumhead: Head) -> Text {
   match self {
     :not_knowable(known) =>
-      "{known.name()} isn't among an ideal head's lowest {knowable_count} modes"
+      "{known.shape} isn't among an ideal head's lowest {knowable_count} modes"
     :repeated(known) if known.is_lowest() => "(0,1) is given twice, counting any --lowest"
-    :repeated(known) => "{known.name()} is given twice"
-    :no_pitch(mode) => misnamed_text(drumhead, "{mode.name()} would have no positive pitch")
+    :repeated(known) => "{known.shape} is given twice"
+    :no_pitch(mode) => misnamed_text(drumhead, "{mode.shape} would have no positive pitch")
     :too_far(mode, shift) =>
-      misnamed_text(drumhead, "{mode.name()} would shift by {pitch.signed(shift)} cents")
+      misnamed_text(drumhead, "{mode.shape} would shift by {pitch.signed(shift)} cents")
   }
 }
 
@@ -63,7 +63,7 @@ pub type Fit {
   claim are_among(@known, @modes)
   claim every given in @known {
     every mode in @modes {
-      if has_numbers(mode, given) {
+      if mode.shape == given.shape {
         fitted_hertz(@known, @curve, @overtones, mode) == given.hertz
       }
     }
@@ -79,30 +79,20 @@ spec fn are_plausible(known: [Known], curve: Curve, overtones: Overtones) -> Boo
   }
 }
 
-spec fn has_numbers(mode: Mode, given: Known) -> Bool {
-  mode.diameters == given.diameters and mode.circles == given.circles
-}
-
 spec fn are_among(known: [Known], modes: [Mode]) -> Bool {
   every given in known {
-    any mode in modes { has_numbers(mode, given) }
+    any mode in modes { mode.shape == given.shape }
   }
 }
 
 spec fn are_all_different(known: [Known]) -> Bool {
   every i in 0..known.size {
-    every j in 0..i {
-      known[i].diameters != known[j].diameters or known[i].circles != known[j].circles
-    }
+    every j in 0..i { known[i].shape != known[j].shape }
   }
 }
 
-fn is_mode(known: Known, mode: Mode) -> Bool {
-  known.diameters == mode.diameters and known.circles == mode.circles
-}
-
 fn fitted_hertz(known: [Known], curve: Curve, overtones: Overtones, mode: Mode) -> F64 {
-  match known.first_where(given => is_mode(given, mode)) {
+  match known.first_where(given => given.shape == mode.shape) {
     some(given) => given.hertz
     none => curve.hertz(overtones.ratio(mode))
   }
@@ -115,9 +105,9 @@ fn plot(overtones: Overtones, known: [Known]) -> List<Point> {
 
   var points = List<Point>()
   for i, given in known {
-    mode = overtones.lowest(knowable_count).first_where(each => is_mode(given, each))
+    mode = overtones.lowest(knowable_count).first_where(each => given.shape == each.shape)
       else fail Refusal.not_knowable(given)
-    if known[..i].any(earlier => is_mode(earlier, mode)) { fail Refusal.repeated(given) }
+    if known[..i].any(earlier => earlier.shape == mode.shape) { fail Refusal.repeated(given) }
     points.push(Point { ratio: overtones.ratio(mode), hertz: given.hertz })
   }
 
@@ -175,7 +165,7 @@ pub fn Fit.ratio(self, mode: Mode) -> F64 { @hertz(mode) / @curve.first().hertz 
 pub fn Fit.shift(self, mode: Mode) -> Int { @curve.shift(@overtones.ratio(mode), @hertz(mode)) }
 
 pub fn Fit.basis(self, mode: Mode) -> Basis {
-  if @known.any(given => is_mode(given, mode)) { return :known }
+  if @known.any(given => given.shape == mode.shape) { return :known }
   if @curve.spans(@overtones.ratio(mode)) { :between } else { :beyond }
 }
 

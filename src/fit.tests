@@ -2,12 +2,12 @@ import random
 import ./model
 import ./samples { fit_to }
 
-fn names(modes: [Mode]) -> Text { modes.map(mode => mode.name()).join(" ") }
+fn names(modes: [Mode]) -> Text { modes.map(mode => "{mode.shape}").join(" ") }
 
 test "modes swap places, and the first known mode still goes by ideal ratio" {
   fit = fit_to(Overtones.find(), "0,2=250 2,1=260")
   expect names(fit.lowest(5)) == "(0,1) (1,1) (0,2) (2,1) (3,1)"
-  expect fit.first_known().name() == "(2,1)" and fit.ratio(fit.modes[2]) == 250.0 / 260.0
+  expect "{fit.first_known().shape}" == "(2,1)" and fit.ratio(fit.modes[2]) == 250.0 / 260.0
   expect fit.lowest(5).map(mode => fit.shift(mode)) == [0, 0, -193, 0, -193]
 }
 
@@ -71,7 +71,7 @@ test "random fits and refusals agree with the model, whatever order the modes ar
     reversed = Fit.new(ideal, known.reversed())
     for i, row in expected {
       mode = fit.modes[i]
-      expect mode.name() == row.name and fit.basis(mode).name == row.basis
+      expect "{mode.shape}" == row.name and fit.basis(mode).name == row.basis
       expect F64(fit.shift(mode)) == row.shift and (fit.hertz(mode) / row.hertz - 1.0).abs() < 1e-7
       expect row.basis != "known" or fit.hertz(mode) == row.hertz
       expect reversed.modes[i] == mode and reversed.hertz(mode) == fit.hertz(mode)

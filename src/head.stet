@@ -1,5 +1,6 @@
 // What the maker has measured.
 import ./ruler { Ruler }
+import ./shape { Shape }
 
 // The limits only keep a frequency's overtones within what a float holds at full precision.
 pub type Hertz = F64
@@ -76,14 +77,12 @@ pub fn Diameter.mark_text(self, fraction: F64, marks: Ruler) -> Text {
 }
 
 // A mode that she has identified, and its pitch.
-pub data Known { diameters: Int, circles: Int, hertz: Hertz }
+pub data Known { shape: Shape, hertz: Hertz }
 
-pub fn Known.name(self) -> Text { "({@diameters},{@circles})" }
-
-pub fn Known.is_lowest(self) -> Bool { @diameters == 0 and @circles == 1 }
+pub fn Known.is_lowest(self) -> Bool { @shape == shape.lowest }
 
 Known is Shown {
-  fn text(self) -> Text { "{@diameters},{@circles}={@hertz}" }
+  fn text(self) -> Text { "{@shape.diameters},{@shape.circles}={@hertz}" }
 }
 
 pub Known is FromText {
@@ -93,8 +92,10 @@ pub Known is FromText {
     (mode, some(hertz)) = text.cut('=') else return none
     (diameters, some(circles)) = mode.cut(',') else return none
     Known {
-      diameters: try diameters.parse_digits(10),
-      circles: try circles.parse_digits(10),
+      shape: Shape {
+        diameters: try diameters.parse_digits(10),
+        circles: try circles.parse_digits(10),
+      },
       hertz: try Hertz.of(try hertz.to_float()),
     }
   }
@@ -111,15 +112,15 @@ pub fn Head.all_known(self) -> List<Known> {
   claim identical(result[..@known.size], @known[..])
   claim if @lowest is some(given) {
     spec last = result[@known.size]
-    last.diameters == 0 and last.circles == 1 and last.hertz == given
+    last.shape.diameters == 0 and last.shape.circles == 1 and last.hertz == given
   }
 
   hertz = @lowest else return @known
-  @known + [Known { diameters: 0, circles: 1, hertz }]
+  @known + [Known { shape: shape.lowest, hertz }]
 }
 
 // Whether she knows a (0,n) mode, which is the kind that's raised by air in a closed shell.
-pub fn Head.knows_order_zero(self) -> Bool { @all_known().any(given => given.diameters == 0) }
+pub fn Head.knows_order_zero(self) -> Bool { @all_known().any(given => given.shape.diameters == 0) }
 
 test "a diameter is a positive length with a unit" {
   expect Diameter.read("14in") == Diameter { length: 14.0, unit: :inches }
@@ -130,7 +131,8 @@ test "a diameter is a positive length with a unit" {
 }
 
 test "a known mode is two whole numbers and a pitch" {
-  expect Known.read("2,1=259.3") == Known { diameters: 2, circles: 1, hertz: 259.3 }
+  expect Known.read("2,1=259.3")
+    == Known { shape: Shape { diameters: 2, circles: 1 }, hertz: 259.3 }
   expect Known.read(
     each("", "1,1", "=9", "1=9", ",1=9", "1,=9", "1,1,1=9", "-1,1=9", "1.0,1=9", "(1,1)=9")
   ) is none

@@ -4,6 +4,7 @@ import random
 import ./bessel { Libm }
 import ./head { Known }
 import ./overtones { Mode }
+import ./shape { Shape }
 
 const reference: [u8] = embed "../test/reference/zeros.txt"
 
@@ -63,7 +64,7 @@ pub fn fitted(modes: [Ideal], known: [Known]) -> List<Fitted>? {
   var points = List<(F64, F64)>(), rows = List<Fitted>()
   for mode in modes {
     for given in known {
-      if (given.diameters, given.circles) == (mode.diameters, mode.circles) {
+      if (given.shape.diameters, given.shape.circles) == (mode.diameters, mode.circles) {
         points.push((mode.ratio, given.hertz))
       }
     }
@@ -152,7 +153,7 @@ pub fn raised_lines(rows: [Fitted], peak: F64) -> List<Text> {
 
 // How far the mode moves, at this fraction of the radius.
 pub fn movement(mode: Mode, fraction: F64) -> F64 {
-  Libm.jn(mode.diameters, fraction * mode.zero).abs()
+  Libm.jn(mode.shape.diameters, fraction * mode.zero).abs()
 }
 
 // Draws from 1 to 20 different modes, in any order, with pitches that may be far from ideal.
@@ -164,7 +165,7 @@ pub fn draw_known(edit rng: random.Rng, modes: [Ideal]) -> List<Known> {
   for _ in 0..=rng.below(most) {
     mode = left.swap_remove(rng.below(left.size))
     hertz = lowest * mode.ratio * (octaves * rng.float()).exp2()
-    known.push(Known { diameters: mode.diameters, circles: mode.circles, hertz })
+    known.push(Known { shape: Shape { diameters: mode.diameters, circles: mode.circles }, hertz })
   }
 
   known

@@ -1,4 +1,5 @@
 // The vibrations of an ideal head, in order of pitch. Each Bessel zero gives one.
+import ./shape { Shape }
 import ./zeros { Zeros }
 
 // The list goes up to this many times the lowest pitch, which is five octaves.
@@ -15,11 +16,8 @@ pub type Count = Int where 1 <= it <= mode_count, "must be from 1 to 734, which 
 // The library's zeros interlaced, but this many of them were in range, and not mode_count.
 pub data WrongCount { found: Size }
 
-// A mode has `diameters` still lines across the head, which is its Bessel order, and `circles`
-// still circles, counting the rim. Its frequency is proportional to its zero.
-pub data Mode { diameters: Int, circles: Int, zero: F64 }
-
-pub fn Mode.name(self) -> Text { "({@diameters},{@circles})" }
+// A mode's frequency is proportional to its zero.
+pub data Mode { shape: Shape, zero: F64 }
 
 pub type Overtones { pub readonly zeros: Zeros, pub readonly modes: List<Mode> }
   // No overtone is skipped, counted twice or made up.
@@ -47,14 +45,14 @@ pub fn Overtones.ratio(self, mode: Mode) -> F64 { mode.zero / @zeros.rows[0][0] 
 
 // Whether the mode is one of the table's, with its own zero, and isn't past the limit.
 spec fn is_in_table(zeros: Zeros, mode: Mode) -> Bool {
-  0 <= mode.diameters < zeros.rows.size
-    and 1 <= mode.circles < zeros.rows[mode.diameters].size
-    and identical(mode.zero, zeros.rows[mode.diameters][mode.circles - 1])
+  0 <= mode.shape.diameters < zeros.rows.size
+    and 1 <= mode.shape.circles < zeros.rows[mode.shape.diameters].size
+    and identical(mode.zero, zeros.rows[mode.shape.diameters][mode.shape.circles - 1])
     and mode.zero <= zeros.limit
 }
 
 spec fn times_listed(modes: [Mode], diameters: Int, circles: Int) -> Int {
-  modes.count(mode => mode.diameters == diameters and mode.circles == circles)
+  modes.count(mode => mode.shape.diameters == diameters and mode.shape.circles == circles)
 }
 
 spec fn lists_each_zero_once(zeros: Zeros, modes: [Mode]) -> Bool {
@@ -85,7 +83,7 @@ fn modes_by_pitch(zeros: Zeros) -> List<Mode> {
           }
       }
 
-      modes.push(Mode { diameters, circles, zero: row[circles - 1] })
+      modes.push(Mode { shape: Shape { diameters, circles }, zero: row[circles - 1] })
     }
   }
 

@@ -4,7 +4,7 @@ import ./fakes { Cached, Confused, Shifted }
 // The ratios are from Fletcher and Rossing, The Physics of Musical Instruments.
 test "the first twelve modes are the textbook's" {
   overtones = Overtones.find()
-  listed = overtones.modes[..12].map(mode => "{mode.name()} {overtones.ratio(mode).to_fixed(2)}")
+  listed = overtones.modes[..12].map(mode => "{mode.shape} {overtones.ratio(mode).to_fixed(2)}")
   expect listed.join(" ")
     == "(0,1) 1.00 (1,1) 1.59 (2,1) 2.14 (0,2) 2.30 (3,1) 2.65 (1,2) 2.92 "
       + "(4,1) 3.16 (2,2) 3.50 (0,3) 3.60 (5,1) 3.65 (3,2) 4.06 (6,1) 4.13"

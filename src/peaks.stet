@@ -71,7 +71,7 @@ fn candidate_rows(results: Report, offsets: [Int], candidates: [Size]) -> List<L
     result.size == candidates.size and every i, at in candidates {
       spec mode = results.fit.modes[at]
       result[i].size == 6
-        and result[i][0] == mode.name()
+        and result[i][0] == "{mode.shape}"
         and result[i][1] == frequency_text(results.fit.hertz(mode))
         and result[i][2] == cents_text(offsets[at])
         and report.are_good_dampers(results, mode, result[i][3..])
@@ -82,7 +82,7 @@ fn candidate_rows(results: Report, offsets: [Int], candidates: [Size]) -> List<L
   for at in candidates {
     mode = results.fit.modes[at]
     cells: List<Text> = [
-      mode.name(),
+      "{mode.shape}",
       frequency_text(results.fit.hertz(mode)),
       cents_text(offsets[at]),
     ]
@@ -106,10 +106,8 @@ fn raised_modes_text(modes: [Mode], offsets: [Int], chosen: Size) -> Text {
   var text = ""
   for at, mode in modes {
     cents = offsets[at]
-    if at != chosen and mode.diameters == 0 and 0 < cents <= greatest_rise {
-      text.add(
-        "  On a closed shell it may be {mode.name()}, raised {cents} cents by trapped air.\n"
-      )
+    if at != chosen and mode.shape.diameters == 0 and 0 < cents <= greatest_rise {
+      text.add("  On a closed shell it may be {mode.shape}, raised {cents} cents by trapped air.\n")
     }
   }
 
@@ -118,19 +116,19 @@ fn raised_modes_text(modes: [Mode], offsets: [Int], chosen: Size) -> Text {
 
 fn likely_text(results: Report, offsets: [Int], chosen: Size) -> Text {
   claim if succeeds {
-    result.starts_with("likely {results.fit.modes[chosen].name()}.")
+    result.starts_with("likely {results.fit.modes[chosen].shape}.")
   }
 
   modes = results.fit.modes
-  var text = "likely {modes[chosen].name()}.\n" + candidate_table(results, offsets, [chosen])
+  var text = "likely {modes[chosen].shape}.\n" + candidate_table(results, offsets, [chosen])
   for at, cents in offsets {
     if at != chosen and cents.abs() <= matching.tolerance {
-      text.add("  It also fits {modes[at].name()}, but less well, at {cents_text(cents)}.\n")
+      text.add("  It also fits {modes[at].shape}, but less well, at {cents_text(cents)}.\n")
     }
   }
 
   if results.head.is_fitted() and results.fit.basis(modes[chosen]) is :beyond {
-    text.add("  {modes[chosen].name()} is beyond your known modes, so its pitch is less certain.\n")
+    text.add("  {modes[chosen].shape} is beyond your known modes, so its pitch is less certain.\n")
   }
 
   if not results.head.knows_order_zero() { text.add(raised_modes_text(modes, offsets, chosen)) }
@@ -157,7 +155,7 @@ fn no_fit_text(results: Report, offsets: [Int], nearest: Size) -> Text {
   }
 
   "NO MATCH. It fits no overtone within {matching.tolerance} cents.\n"
-    + "  It's {cents_text(offsets[nearest])} from the nearest, {mode.name()} at "
+    + "  It's {cents_text(offsets[nearest])} from the nearest, {mode.shape} at "
     + "{frequency_text(results.fit.hertz(mode))}.\n  {hint}\n"
 }
 
@@ -180,7 +178,7 @@ spec fn gives_verdict(text: [u8], modes: [Mode], offsets: [Int]) -> Bool {
     text.starts_with("NO MATCH.")
   } else if any at in 0..offsets.size { fits_alone(offsets, at) } {
     every at, mode in modes {
-      if fits_alone(offsets, at) { text.starts_with("likely {mode.name()}.") }
+      if fits_alone(offsets, at) { text.starts_with("likely {mode.shape}.") }
     }
   } else {
     text.starts_with("AMBIGUOUS.")
@@ -233,13 +231,13 @@ fn verdict_text(results: Report, comparison: Comparison?) -> Text {
 
 fn shared_match_text(mode: Mode, peaks: [F64]) -> Text {
   listed = peaks.map(peak => "{peak} Hz").join(" and ")
-  reason = if mode.diameters == 0 {
+  reason = if mode.shape.diameters == 0 {
     "That overtone has just one pitch, so at most one of them is it."
   } else {
     "Uneven tension can split it in two. If the head is even, only one is it."
   }
 
-  "CAUTION: {listed} match the same overtone, {mode.name()}.\n  {reason}\n"
+  "CAUTION: {listed} match the same overtone, {mode.shape}.\n  {reason}\n"
 }
 
 fn heading(peak: Hertz) -> Text { "Peak at {peak} Hz ({pitch.note(peak)}): " }

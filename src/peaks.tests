@@ -108,8 +108,8 @@ test "the raised modes that are named on random fits agree with the model" with 
   var rng = random.new(3), fits_with_lines = 0
   for _ in 0..300 {
     is_closed_shell = rng.below(4) > 0
-    known =
-      model.draw_known(edit rng, modes).filter(given => given.diameters > 0 or not is_closed_shell)
+    known = model.draw_known(edit rng, modes)
+      .filter(given => given.shape.diameters > 0 or not is_closed_shell)
     if known.is_empty() { continue }
     rows = model.fitted(modes, known) else continue
     results = fitted_report(ideal, known)

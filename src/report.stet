@@ -30,12 +30,16 @@ spec fn is_good_spot(results: Report, mode: Mode, cell: Str) -> Bool {
 // Whether these cells, under damper_headings, only send her to where the mode moves.
 pub spec fn are_good_dampers(results: Report, mode: Mode, cells: [Text]) -> Bool {
   cells.size == 3
-    and (if mode.diameters == 0 {
+    and (if mode.shape.diameters == 0 {
       cells[0] == "center"
     } else {
       is_good_spot(results, mode, cells[0])
     })
-    and (if mode.circles == 1 { cells[1] == "-" } else { is_good_spot(results, mode, cells[1]) })
+    and (if mode.shape.circles == 1 {
+      cells[1] == "-"
+    } else {
+      is_good_spot(results, mode, cells[1])
+    })
 }
 
 // Gives her ruler's nearest mark, or decimals if she has no ruler or a damper wouldn't work there.
@@ -70,8 +74,8 @@ pub fn Report.damper_cells(self, mode: Mode) -> List<Text> {
 
   spots = Spots.find(@fit.overtones.zeros, mode)
   [
-    if mode.diameters == 0 { "center" } else { @spot_text(mode, spots.strongest) },
-    if mode.circles == 1 { "-" } else { @spot_text(mode, spots.outermost) },
+    if mode.shape.diameters == 0 { "center" } else { @spot_text(mode, spots.strongest) },
+    if mode.shape.circles == 1 { "-" } else { @spot_text(mode, spots.outermost) },
     if damper.second_damper_degrees(mode) is some(angle) { "{angle.round_to(1)}°" } else { "-" },
   ]
 }
@@ -82,7 +86,7 @@ fn Report.overtone_rows(self, count: Count) -> List<List<Text>> {
     result.size == count and every i, row in result {
       spec mode = @fit.modes[i]
       row.size == (if @head.is_fitted() { 9 } else { 7 })
-        and row[0] == mode.name()
+        and row[0] == "{mode.shape}"
         and row[2] == frequency_text(@fit.hertz(mode))
         and are_good_dampers(self, mode, row[row.size - 3..])
     }
@@ -92,7 +96,7 @@ fn Report.overtone_rows(self, count: Count) -> List<List<Text>> {
   for mode in @fit.lowest(count) {
     hertz = @fit.hertz(mode)
     ratio = @fit.ratio(mode).to_fixed(3)
-    var cells: List<Text> = [mode.name(), ratio, frequency_text(hertz), pitch.note(hertz)]
+    var cells: List<Text> = ["{mode.shape}", ratio, frequency_text(hertz), pitch.note(hertz)]
     if @head.is_fitted() {
       cells.push(pitch.signed(@fit.shift(mode)))
       cells.push(@fit.basis(mode).name)
@@ -132,7 +136,7 @@ pub fn Report.overtone_table(self, count: Count) -> Text {
 pub fn Report.fit_caution(self) -> Text? {
   mode = try @fit.first_unusual()
   shift = pitch.signed(@fit.shift(mode))
-  var text = "CAUTION: your {mode.name()} has a shift of {shift} cents, which is unusual.\n"
+  var text = "CAUTION: your {mode.shape} has a shift of {shift} cents, which is unusual.\n"
   text.add("  Check the names of all your known modes before you trust this fit.\n")
   if @head.knows_order_zero() { text.add("  {fit.closed_shell_advice}\n") }
   text
@@ -156,7 +160,7 @@ pub const explanation = """
   """
 
 pub fn Report.fit_explanation(self) -> Text {
-  first = @fit.first_known().name()
+  first = "{@fit.first_known().shape}"
   """
     "Ratio" is to {first}. "Shift" is in cents from an ideal head with that {first}.
     A pitch "between" your known modes is surer than one "beyond" them, but a

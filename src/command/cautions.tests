@@ -99,7 +99,7 @@ test "a random fit gets the model's caution, and the rest of its report is uncha
     }
 
     expected += peaks.paragraphs(results, [known[0].hertz])
-    first_known = results.fit.first_known().name()
+    first_known = "{results.fit.first_known().shape}"
     Stdout.out = ""
     expect call_main("{arguments} -n {count}") == 0
     expect Stdout.out == whole_report(expected.join("\n"), first_known)
