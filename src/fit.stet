@@ -1,9 +1,10 @@
 // Gives every overtone a pitch, from the modes that the maker knows. If she only knows one, those
 // are the pitches of an ideal head.
 import ./curve { Curve, Point }
-import ./head { Head, Known }
+import ./head { Known }
 import ./overtones { Count, Mode, Overtones }
 import ./pitch
+import ./shape
 
 // A known mode has to be among this many of an ideal head's lowest.
 const knowable_count = 20
@@ -24,20 +25,23 @@ pub type Refusal =
   | no_pitch(Mode)
   | too_far(Mode, shift: Int)
 
-fn misnamed_text(drumhead: Head, evidence: Str) -> Text {
+// The (0,n) modes are the kind that's raised by air in a closed shell.
+fn has_order_zero(known: [Known]) -> Bool { known.any(given => given.shape.diameters == 0) }
+
+fn misnamed_text(known: [Known], evidence: Str) -> Text {
   text = "a mode may be misnamed, since {evidence}"
-  if drumhead.knows_order_zero() { "{text}. {closed_shell_advice}" } else { text }
+  if has_order_zero(known) { "{text}. {closed_shell_advice}" } else { text }
 }
 
-pub fn Refusal.reason(self, drumhead: Head) -> Text {
+pub fn Refusal.reason(self, known: [Known]) -> Text {
   match self {
-    :not_knowable(known) =>
-      "{known.shape} isn't among an ideal head's lowest {knowable_count} modes"
-    :repeated(known) if known.is_lowest() => "(0,1) is given twice, counting any --lowest"
-    :repeated(known) => "{known.shape} is given twice"
-    :no_pitch(mode) => misnamed_text(drumhead, "{mode.shape} would have no positive pitch")
+    :not_knowable(given) =>
+      "{given.shape} isn't among an ideal head's lowest {knowable_count} modes"
+    :repeated(given) if given.shape == shape.lowest => "(0,1) is given twice, counting any --lowest"
+    :repeated(given) => "{given.shape} is given twice"
+    :no_pitch(mode) => misnamed_text(known, "{mode.shape} would have no positive pitch")
     :too_far(mode, shift) =>
-      misnamed_text(drumhead, "{mode.shape} would shift by {pitch.signed(shift)} cents")
+      misnamed_text(known, "{mode.shape} would shift by {pitch.signed(shift)} cents")
   }
 }
 
@@ -168,6 +172,10 @@ pub fn Fit.basis(self, mode: Mode) -> Basis {
   if @known.any(given => given.shape == mode.shape) { return :known }
   if @curve.spans(@overtones.ratio(mode)) { :between } else { :beyond }
 }
+
+pub fn Fit.knows_lowest(self) -> Bool { @known.any(given => given.shape == shape.lowest) }
+
+pub fn Fit.knows_order_zero(self) -> Bool { has_order_zero(@known) }
 
 // The known mode with the least ideal ratio, which needn't have the lowest pitch.
 pub fn Fit.first_known(self) -> Mode {

@@ -79,8 +79,6 @@ pub fn Diameter.mark_text(self, fraction: F64, marks: Ruler) -> Text {
 // A mode that she has identified, and its pitch.
 pub data Known { shape: Shape, hertz: Hertz }
 
-pub fn Known.is_lowest(self) -> Bool { @shape == shape.lowest }
-
 Known is Shown {
   fn text(self) -> Text { "{@shape.diameters},{@shape.circles}={@hertz}" }
 }
@@ -100,27 +98,6 @@ pub Known is FromText {
     }
   }
 }
-
-pub data Head { diameter: Diameter, lowest: Hertz?, known: List<Known> = [] }
-
-// Whether she gets the fitted report, and not an ideal head's.
-pub fn Head.is_fitted(self) -> Bool { not @known.is_empty() }
-
-// The lowest pitch counts as a known (0,1).
-pub fn Head.all_known(self) -> List<Known> {
-  claim result.size == @known.size + if @lowest is none { 0 } else { 1 }
-  claim identical(result[..@known.size], @known[..])
-  claim if @lowest is some(given) {
-    spec last = result[@known.size]
-    last.shape.diameters == 0 and last.shape.circles == 1 and last.hertz == given
-  }
-
-  hertz = @lowest else return @known
-  @known + [Known { shape: shape.lowest, hertz }]
-}
-
-// Whether she knows a (0,n) mode, which is the kind that's raised by air in a closed shell.
-pub fn Head.knows_order_zero(self) -> Bool { @all_known().any(given => given.shape.diameters == 0) }
 
 test "a diameter is a positive length with a unit" {
   expect Diameter.read("14in") == Diameter { length: 14.0, unit: :inches }

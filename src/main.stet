@@ -7,11 +7,12 @@ import system
 import ./bessel
 import ./damper
 import ./fit { Fit, Refusal }
-import ./head { Diameter, Head, Hertz, Known }
+import ./head { Diameter, Hertz, Known }
 import ./overtones { Count, Overtones }
 import ./peaks
 import ./report { Report }
 import ./ruler { Ruler }
+import ./shape
 import ./zeros
 
 // Nothing uses a value from the C library that hasn't been checked.
@@ -41,14 +42,25 @@ Options is cli.Cli {
   ruler as "-r --ruler MARK"
 }
 
-fn Options.head(self) -> Head { Head { diameter: @diameter, lowest: @lowest, known: @known } }
+// The lowest pitch counts as a known (0,1). From here on there's only this list, which the fit
+// keeps.
+fn Options.all_known(self) -> List<Known> {
+  claim result.size == @known.size + if @lowest is none { 0 } else { 1 }
+  claim identical(result[..@known.size], @known[..])
+  claim if @lowest is some(given) {
+    spec last = result[@known.size]
+    last.shape.diameters == 0 and last.shape.circles == 1 and last.hertz == given
+  }
+
+  hertz = @lowest else return @known
+  @known + [Known { shape: shape.lowest, hertz }]
+}
 
 spec fn is_for(results: Report, options: Options) -> Bool {
-  identical(results.head.diameter, options.diameter)
-    and identical(results.head.lowest, options.lowest)
-    and identical(results.head.known, options.known)
+  identical(results.diameter, options.diameter)
     and results.ruler == options.ruler
-    and identical(results.fit.known, results.head.all_known())
+    and identical(results.fit.known, options.all_known())
+    and results.is_fitted == (options.known.size > 0)
 }
 
 proof fn joining_loses_nothing(texts: [Text]) {
@@ -73,9 +85,13 @@ fn report_text(options: Options) -> Text {
 
   claim if succeeds { bessel.value never failed and zeros.Zeros.find never failed }
 
-  drumhead = options.head()
-  fitted = Fit.new(Overtones.find(), drumhead.all_known())
-  results = Report { head: drumhead, fit: fitted, ruler: options.ruler }
+  results = Report {
+    diameter: options.diameter,
+    ruler: options.ruler,
+    fit: Fit.new(Overtones.find(), options.all_known()),
+    is_fitted: not options.known.is_empty(),
+  }
+
   var paragraphs: List<Text> = [results.overtone_table(options.count)]
   if results.fit_caution() is some(caution) { paragraphs.push(caution) }
   verdicts = peaks.paragraphs(results, options.peaks)
@@ -83,7 +99,7 @@ fn report_text(options: Options) -> Text {
   paragraphs.extend(verdicts)
   if not options.peaks.is_empty() { paragraphs.push(peaks.explanation) }
   paragraphs.push(report.explanation)
-  if drumhead.is_fitted() { paragraphs.push(results.fit_explanation()) }
+  if results.is_fitted { paragraphs.push(results.fit_explanation()) }
   prove is_for(results, options)
   prove every i, text in verdicts { paragraphs[first_verdict + i] == text }
   proof joining_loses_nothing(paragraphs)
@@ -117,7 +133,7 @@ fn main() -> u8 {
   text = report_text(options) catch e {
     problem = match e {
       Refusal(refusal) => {
-        reason = refusal.reason(options.head())
+        reason = refusal.reason(options.all_known())
         return io.report(2, "drumhead: --known: {system.unquoted_line(reason)}")
       }
       bessel.BadValue(bad) => "jn({bad.order}, {bad.x}) gave {bad.value}, which is out of range"

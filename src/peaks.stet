@@ -127,11 +127,11 @@ fn likely_text(results: Report, offsets: [Int], chosen: Size) -> Text {
     }
   }
 
-  if results.head.is_fitted() and results.fit.basis(modes[chosen]) is :beyond {
+  if results.is_fitted and results.fit.basis(modes[chosen]) is :beyond {
     text.add("  {modes[chosen].shape} is beyond your known modes, so its pitch is less certain.\n")
   }
 
-  if not results.head.knows_order_zero() { text.add(raised_modes_text(modes, offsets, chosen)) }
+  if not results.fit.knows_order_zero() { text.add(raised_modes_text(modes, offsets, chosen)) }
 
   text
 }
@@ -148,7 +148,7 @@ fn no_fit_text(results: Report, offsets: [Int], nearest: Size) -> Text {
   claim result.starts_with("NO MATCH.")
 
   mode = results.fit.modes[nearest]
-  hint = if offsets[0] < 0 and results.fit.known.any(known => known.is_lowest()) {
+  hint = if offsets[0] < 0 and results.fit.knows_lowest() {
     "It's below the lowest pitch that you gave, so check that pitch."
   } else {
     "It may be a shifted overtone, or come from the shell, air or hardware."
@@ -162,7 +162,7 @@ fn no_fit_text(results: Report, offsets: [Int], nearest: Size) -> Text {
 fn crowded_text(results: Report) -> Text {
   claim result.starts_with("AMBIGUOUS.")
 
-  limit = if results.head.is_fitted() {
+  limit = if results.is_fitted {
     frequency_text(results.fit.hertz_at(crowded_ratio))
   } else {
     "{crowded_ratio} times the lowest pitch"

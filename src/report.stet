@@ -3,12 +3,14 @@ import unicode
 import ./bessel
 import ./damper { Spots }
 import ./fit { Fit }
-import ./head { Head, Hertz }
+import ./head { Diameter, Hertz }
 import ./overtones { Count, Mode }
 import ./pitch
 import ./ruler { Ruler }
 
-pub data Report { head: Head, fit: Fit, ruler: Ruler? = none }
+// Every report has a fit. If she only gave --lowest, that's a fit to (0,1), and `is_fitted` is
+// false so that it's worded as an ideal head.
+pub data Report { diameter: Diameter, ruler: Ruler?, fit: Fit, is_fitted: Bool }
 
 // Gives a tenth of a hertz, or more decimal places if it takes that to show three digits.
 pub fn frequency_text(hertz: F64) -> Text {
@@ -23,7 +25,7 @@ pub const damper_headings: List<Text> = ["Damper", "Or at", "Pair"]
 
 // Whether the distance, as it's printed, is on the head and away from wherever the mode is still.
 spec fn is_good_spot(results: Report, mode: Mode, cell: Str) -> Bool {
-  results.head.diameter.fraction_at(cell) is some(shown)
+  results.diameter.fraction_at(cell) is some(shown)
     and damper.is_clear(results.fit.overtones.zeros, mode, shown, shown)
 }
 
@@ -47,25 +49,25 @@ fn Report.spot_text(self, mode: Mode, spot: F64) -> Text {
   claim if succeeds { bessel.value never failed }
 
   // The distance is at the nearest mark exactly when that can stand in for the spot.
-  spec decimals = @head.diameter.distance_text(spot, damper.leeway(mode))
+  spec decimals = @diameter.distance_text(spot, damper.leeway(mode))
   claim if @ruler is none { succeeds and result == decimals }
   claim if succeeds and @ruler is some(marks) {
-    spec mark = @head.diameter.mark_text(spot, marks)
+    spec mark = @diameter.mark_text(spot, marks)
     any damper.can_stand_in(_, asked, crest, shown) returned is_usable {
       identical(asked, mode)
         and identical(crest, spot)
-        and identical(@head.diameter.fraction_at(mark), some(shown))
+        and identical(@diameter.fraction_at(mark), some(shown))
         and result == if is_usable { mark } else { decimals }
     }
   }
 
   if @ruler is some(marks) {
-    mark = @head.diameter.mark_text(spot, marks)
-    shown = @head.diameter.fraction_at(mark) else panic("a mark can be read back")
+    mark = @diameter.mark_text(spot, marks)
+    shown = @diameter.fraction_at(mark) else panic("a mark can be read back")
     if damper.can_stand_in(@fit.overtones.zeros, mode, spot, shown) { return mark }
   }
 
-  @head.diameter.distance_text(spot, damper.leeway(mode))
+  @diameter.distance_text(spot, damper.leeway(mode))
 }
 
 pub fn Report.damper_cells(self, mode: Mode) -> List<Text> {
@@ -85,7 +87,7 @@ fn Report.overtone_rows(self, count: Count) -> List<List<Text>> {
   claim if succeeds {
     result.size == count and every i, row in result {
       spec mode = @fit.modes[i]
-      row.size == (if @head.is_fitted() { 9 } else { 7 })
+      row.size == (if @is_fitted { 9 } else { 7 })
         and row[0] == "{mode.shape}"
         and row[2] == frequency_text(@fit.hertz(mode))
         and are_good_dampers(self, mode, row[row.size - 3..])
@@ -97,7 +99,7 @@ fn Report.overtone_rows(self, count: Count) -> List<List<Text>> {
     hertz = @fit.hertz(mode)
     ratio = @fit.ratio(mode).to_fixed(3)
     var cells: List<Text> = ["{mode.shape}", ratio, frequency_text(hertz), pitch.note(hertz)]
-    if @head.is_fitted() {
+    if @is_fitted {
       cells.push(pitch.signed(@fit.shift(mode)))
       cells.push(@fit.basis(mode).name)
     }
@@ -109,11 +111,12 @@ fn Report.overtone_rows(self, count: Count) -> List<List<Text>> {
 }
 
 fn Report.title(self) -> Text {
-  if not @head.is_fitted() and @head.lowest is some(lowest) {
-    return "An ideal {@head.diameter} head whose lowest pitch is {frequency_text(lowest)}"
+  if not @is_fitted {
+    lowest = frequency_text(@fit.hertz(@fit.first_known()))
+    return "An ideal {@diameter} head whose lowest pitch is {lowest}"
   }
 
-  "Your {@head.diameter} head, fitted to {@fit.known.size.with_noun("known mode", "known modes")}"
+  "Your {@diameter} head, fitted to {@fit.known.size.with_noun("known mode", "known modes")}"
 }
 
 // Lists the lowest `count` modes.
@@ -124,7 +127,7 @@ pub fn Report.overtone_table(self, count: Count) -> Text {
     ("Frequency", :right),
     ("Note", :left),
   ]
-  if @head.is_fitted() { columns += [("Shift", :right), ("Basis", :left)] }
+  if @is_fitted { columns += [("Shift", :right), ("Basis", :left)] }
   for heading in damper_headings { columns.push((heading, :right)) }
 
   headings: List<List<Text>> = [columns.map(((heading, _)) => heading)]
@@ -138,7 +141,7 @@ pub fn Report.fit_caution(self) -> Text? {
   shift = pitch.signed(@fit.shift(mode))
   var text = "CAUTION: your {mode.shape} has a shift of {shift} cents, which is unusual.\n"
   text.add("  Check the names of all your known modes before you trust this fit.\n")
-  if @head.knows_order_zero() { text.add("  {fit.closed_shell_advice}\n") }
+  if @fit.knows_order_zero() { text.add("  {fit.closed_shell_advice}\n") }
   text
 }
 

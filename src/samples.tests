@@ -1,7 +1,7 @@
 // Builds the heads, fits and reports that tests try. Finding the overtones is slow, so a test finds
 // them once and passes them in.
 import ./fit { Fit }
-import ./head { Diameter, Head, Hertz, Known }
+import ./head { Diameter, Hertz, Known }
 import ./overtones { Overtones }
 import ./report { Report }
 import ./ruler { Ruler }
@@ -22,12 +22,10 @@ pub fn ideal_report(
   size: Str = "14in",
   ruler: Ruler? = none,
 ) -> Report {
-  drumhead = Head { diameter: diameter(size), lowest }
-  Report { head: drumhead, fit: Fit.new(ideal, drumhead.all_known()), ruler }
+  Report { diameter: diameter(size), ruler, fit: fit_to(ideal, "0,1={lowest}"), is_fitted: false }
 }
 
 // The report for a 14 in head with these --known modes.
 pub fn fitted_report(ideal: Overtones, given: [Known]) -> Report {
-  drumhead = Head { diameter: diameter("14in"), lowest: none, known: given }
-  Report { head: drumhead, fit: Fit.new(ideal, given) }
+  Report { diameter: diameter("14in"), ruler: none, fit: Fit.new(ideal, given), is_fitted: true }
 }
