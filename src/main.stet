@@ -9,8 +9,8 @@ import ./damper
 import ./fit { Fit, Refusal }
 import ./head { Diameter, Hertz, Known }
 import ./overtones { Count, Overtones }
-import ./peaks
-import ./report { Report }
+import ./peak_report
+import ./report { Report, explanation }
 import ./ruler { Ruler }
 import ./shape
 import ./zeros
@@ -56,11 +56,11 @@ fn Options.all_known(self) -> List<Known> {
   @known + [Known { shape: shape.lowest, hertz }]
 }
 
-spec fn is_for(results: Report, options: Options) -> Bool {
-  identical(results.diameter, options.diameter)
-    and results.ruler == options.ruler
-    and identical(results.fit.known, options.all_known())
-    and results.is_fitted == (options.known.size > 0)
+spec fn is_for(report: Report, options: Options) -> Bool {
+  identical(report.diameter, options.diameter)
+    and report.ruler == options.ruler
+    and identical(report.fit.known, options.all_known())
+    and report.is_fitted == (options.known.size > 0)
 }
 
 proof fn joining_loses_nothing(texts: [Text]) {
@@ -70,14 +70,14 @@ proof fn joining_loses_nothing(texts: [Text]) {
 fn report_text(options: Options) -> Text {
   // The table and the verdicts are for her head, her count and all of her peaks.
   claim if succeeds {
-    any Report.overtone_table(results, count) returned table {
-      is_for(results, options) and count == options.count and result.starts_with(table)
+    any Report.overtone_table(report, count) returned table {
+      is_for(report, options) and count == options.count and result.starts_with(table)
     }
   }
 
   claim if succeeds {
-    any peaks.paragraphs(results, given) returned texts {
-      is_for(results, options)
+    any peak_report.paragraphs(report, given) returned texts {
+      is_for(report, options)
         and identical(given, options.peaks)
         and every text in texts { result.contains(text) }
     }
@@ -85,22 +85,22 @@ fn report_text(options: Options) -> Text {
 
   claim if succeeds { bessel.value never failed and zeros.Zeros.find never failed }
 
-  results = Report {
+  report = Report {
     diameter: options.diameter,
     ruler: options.ruler,
     fit: Fit.new(Overtones.find(), options.all_known()),
     is_fitted: not options.known.is_empty(),
   }
 
-  var paragraphs: List<Text> = [results.overtone_table(options.count)]
-  if results.fit_caution() is some(caution) { paragraphs.push(caution) }
-  verdicts = peaks.paragraphs(results, options.peaks)
+  var paragraphs: List<Text> = [report.overtone_table(options.count)]
+  if report.fit_caution() is some(caution) { paragraphs.push(caution) }
+  verdicts = peak_report.paragraphs(report, options.peaks)
   spec first_verdict = paragraphs.size
   paragraphs.extend(verdicts)
-  if not options.peaks.is_empty() { paragraphs.push(peaks.explanation) }
-  paragraphs.push(report.explanation)
-  if results.is_fitted { paragraphs.push(results.fit_explanation()) }
-  prove is_for(results, options)
+  if not options.peaks.is_empty() { paragraphs.push(peak_report.explanation) }
+  paragraphs.push(explanation)
+  if report.is_fitted { paragraphs.push(report.fit_explanation()) }
+  prove is_for(report, options)
   prove every i, text in verdicts { paragraphs[first_verdict + i] == text }
   proof joining_loses_nothing(paragraphs)
   prove every text in verdicts { paragraphs.join("\n").contains(text) }

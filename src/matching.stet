@@ -1,5 +1,5 @@
-// Decides what a measured peak can be said to be. It works in whole cents, as the report prints
-// them, so a reader can check each verdict against the numbers beside it.
+// Chooses among overtones by their distances from a peak. It works in whole cents, as the report
+// prints them, so a reader can check each verdict against the numbers beside it.
 
 // A peak fits an overtone if it's within a quarter tone, which is about 3%.
 pub const tolerance = 50
@@ -9,7 +9,7 @@ pub const tolerance = 50
 pub const margin = 25
 
 // Each case holds positions in the list of overtones.
-pub type Verdict = likely(Size) | ambiguous(List<Size>) | no_fit(nearest: Size)
+pub type Choice = likely(Size) | ambiguous(List<Size>) | no_fit(nearest: Size)
 
 // Returns the position of every overtone that's within `reach` of the peak.
 pub fn within_reach(distances: [Size], reach: Int) -> List<Size> {
@@ -29,7 +29,7 @@ pub fn within_reach(distances: [Size], reach: Int) -> List<Size> {
 }
 
 // `distances` says how many cents the peak is from each overtone.
-pub fn judge(distances: [Size]) -> Verdict {
+pub fn choose(distances: [Size]) -> Choice {
   require distances.size > 0
 
   // "Fits none" is said exactly when it's true.
@@ -62,7 +62,7 @@ pub fn judge(distances: [Size]) -> Verdict {
   if rivals.size > 1 { :ambiguous(rivals) } else { :likely(nearest) }
 }
 
-test judge {
+test choose {
   [800, 6, 500]    => :likely(1)
   [50]             => :likely(0)
   [900, 51, 60]    => :no_fit(1)

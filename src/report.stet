@@ -24,23 +24,23 @@ pub fn frequency_text(hertz: F64) -> Text {
 pub const damper_headings: List<Text> = ["Damper", "Or at", "Pair"]
 
 // Whether the distance, as it's printed, is on the head and away from wherever the mode is still.
-spec fn is_good_spot(results: Report, mode: Mode, cell: Str) -> Bool {
-  results.diameter.fraction_at(cell) is some(shown)
-    and damper.is_clear(results.fit.overtones.zeros, mode, shown, shown)
+spec fn is_good_spot(report: Report, mode: Mode, cell: Str) -> Bool {
+  report.diameter.fraction_at(cell) is some(shown)
+    and damper.is_clear(report.fit.overtones.zeros, mode, shown, shown)
 }
 
 // Whether these cells, under damper_headings, only send her to where the mode moves.
-pub spec fn are_good_dampers(results: Report, mode: Mode, cells: [Text]) -> Bool {
+pub spec fn are_good_dampers(report: Report, mode: Mode, cells: [Text]) -> Bool {
   cells.size == 3
     and (if mode.shape.diameters == 0 {
       cells[0] == "center"
     } else {
-      is_good_spot(results, mode, cells[0])
+      is_good_spot(report, mode, cells[0])
     })
     and (if mode.shape.circles == 1 {
       cells[1] == "-"
     } else {
-      is_good_spot(results, mode, cells[1])
+      is_good_spot(report, mode, cells[1])
     })
 }
 

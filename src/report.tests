@@ -6,8 +6,8 @@ import ./overtones { Overtones }
 import ./samples { fitted_report, ideal_report }
 
 // The words of each row of the table.
-fn printed_rows(results: Report) -> List<List<Text>> {
-  results.overtone_table(734).lines()[3..].map(line => line.words().map(word => "{word}"))
+fn printed_rows(report: Report) -> List<List<Text>> {
+  report.overtone_table(734).lines()[3..].map(line => line.words().map(word => "{word}"))
 }
 
 test "the whole fitted table agrees with the model, and has the ideal table's dampers" {
@@ -33,13 +33,13 @@ test "wherever a random head's damper is printed, the mode moves at least half a
   var rng = random.new(5), marks = 0
   for _ in 0..40 {
     inches = (6.0 * rng.float() - 1.0).exp2()
-    results = ideal_report(ideal, 110.0, "{inches}in", Ruler.all[rng.below(Ruler.all.size)])
+    report = ideal_report(ideal, 110.0, "{inches}in", Ruler.all[rng.below(Ruler.all.size)])
     for mode in ideal.modes {
       spots = Spots.find(ideal.zeros, mode)
-      cells = results.damper_cells(mode)
+      cells = report.damper_cells(mode)
       for (cell, exact) in [(cells[0], spots.strongest), (cells[1], spots.outermost)] {
         if cell == "center" or cell == "-" { continue }
-        shown = results.diameter.fraction_at(cell) else panic("it's a distance")
+        shown = report.diameter.fraction_at(cell) else panic("it's a distance")
         expect movement(mode, shown) >= movement(mode, exact) / 2.0
         if not cell.contains(".") { marks += 1 }
       }

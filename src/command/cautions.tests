@@ -8,7 +8,7 @@ import /src/head { Known }
 import /src/main { call_main, expect_report, whole_report }
 import /src/model
 import /src/overtones { Overtones }
-import /src/peaks
+import /src/peak_report
 import /src/samples
 
 test "a known mode with an unusual shift brings a caution" with scenarios {
@@ -89,8 +89,8 @@ test "a random fit gets the model's caution, and the rest of its report is uncha
     rows = model.fitted(modes, known) else continue
     arguments = draw_arguments(edit rng, known)
     count = 1 + rng.below(4)
-    results = samples.fitted_report(ideal, known)
-    var expected: List<Text> = [results.overtone_table(count)]
+    report = samples.fitted_report(ideal, known)
+    var expected: List<Text> = [report.overtone_table(count)]
     if model.caution(rows) is some(caution) {
       expected.push(caution)
       cautioned += 1
@@ -98,8 +98,8 @@ test "a random fit gets the model's caution, and the rest of its report is uncha
       uncautioned += 1
     }
 
-    expected += peaks.paragraphs(results, [known[0].hertz])
-    first_known = "{results.fit.first_known().shape}"
+    expected += peak_report.paragraphs(report, [known[0].hertz])
+    first_known = "{report.fit.first_known().shape}"
     Stdout.out = ""
     expect call_main("{arguments} -n {count}") == 0
     expect Stdout.out == whole_report(expected.join("\n"), first_known)
