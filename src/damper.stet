@@ -45,7 +45,7 @@ pub spec fn is_clear(zeros: Zeros, mode: Mode, from: F64, to: F64) -> Bool {
 }
 
 // Whether the stretch between these fractions of the radius is a leeway from anywhere that's still.
-fn is_between_circles(mode: Mode, row: [F64], from: F64, to: F64) -> Bool {
+fn is_stretch_clear(mode: Mode, row: [F64], from: F64, to: F64) -> Bool {
   room = leeway(mode)
   to < 1.0 - room and (mode.shape.diameters == 0 or room < from) and row.all(zero => {
     circle = zero / mode.zero
@@ -53,9 +53,10 @@ fn is_between_circles(mode: Mode, row: [F64], from: F64, to: F64) -> Bool {
   })
 }
 
-// A true crest is nearly three leeways from anywhere that's still, and this asks for two.
-fn has_room(mode: Mode, row: [F64], spot: F64) -> Bool {
-  is_between_circles(mode, row, spot - leeway(mode), spot + leeway(mode))
+// Whether the spot is clear even after printing it in decimals has moved it by up to a leeway. That
+// asks for two leeways from anywhere that's still, and a true crest has nearly three.
+fn stays_clear_if_rounded(mode: Mode, row: [F64], spot: F64) -> Bool {
+  is_stretch_clear(mode, row, spot - leeway(mode), spot + leeway(mode))
 }
 
 pub fn Spots.find(zeros: Zeros, mode: Mode) -> Spots {
@@ -77,7 +78,8 @@ pub fn Spots.find(zeros: Zeros, mode: Mode) -> Spots {
   }
 
   if not (0.0 <= strongest <= outermost < 1.0) { fail NoCrest { order } }
-  if not has_room(mode, row, strongest) or not has_room(mode, row, outermost) {
+  if not stays_clear_if_rounded(mode, row, strongest)
+      or not stays_clear_if_rounded(mode, row, outermost) {
     fail NoCrest { order }
   }
 
@@ -123,7 +125,7 @@ pub fn can_stand_in(zeros: Zeros, mode: Mode, crest: F64, spot: F64) -> Bool {
   }
 
   0.0 <= spot
-    and is_between_circles(mode, zeros.rows[mode.shape.diameters], spot, spot)
+    and is_stretch_clear(mode, zeros.rows[mode.shape.diameters], spot, spot)
     and swing(mode, spot) >= least_swing * swing(mode, crest)
 }
 

@@ -2,6 +2,7 @@
 import unicode
 import ./bessel
 import ./damper { Spots }
+import ./distance
 import ./fit { Fit }
 import ./head { Diameter, Hertz }
 import ./overtones { Count, Mode }
@@ -25,7 +26,7 @@ pub const damper_headings: List<Text> = ["Damper", "Or at", "Pair"]
 
 // Whether the distance, as it's printed, is on the head and away from wherever the mode is still.
 spec fn is_good_spot(report: Report, mode: Mode, cell: Str) -> Bool {
-  report.diameter.fraction_at(cell) is some(shown)
+  distance.read_spot(report.diameter, cell) is some(shown)
     and damper.is_clear(report.fit.overtones.zeros, mode, shown, shown)
 }
 
@@ -44,30 +45,8 @@ pub spec fn are_good_dampers(report: Report, mode: Mode, cells: [Text]) -> Bool 
     })
 }
 
-// Gives her ruler's nearest mark, or decimals if she has no ruler or a damper wouldn't work there.
 fn Report.spot_text(self, mode: Mode, spot: F64) -> Text {
-  claim if succeeds { bessel.value never failed }
-
-  // The distance is at the nearest mark exactly when that can stand in for the spot.
-  spec decimals = @diameter.distance_text(spot, damper.leeway(mode))
-  claim if @ruler is none { succeeds and result == decimals }
-  claim if succeeds and @ruler is some(marks) {
-    spec mark = @diameter.mark_text(spot, marks)
-    any damper.can_stand_in(_, asked, crest, shown) returned is_usable {
-      identical(asked, mode)
-        and identical(crest, spot)
-        and identical(@diameter.fraction_at(mark), some(shown))
-        and result == if is_usable { mark } else { decimals }
-    }
-  }
-
-  if @ruler is some(marks) {
-    mark = @diameter.mark_text(spot, marks)
-    shown = @diameter.fraction_at(mark) else panic("a mark can be read back")
-    if damper.can_stand_in(@fit.overtones.zeros, mode, spot, shown) { return mark }
-  }
-
-  @diameter.distance_text(spot, damper.leeway(mode))
+  distance.spot_text(@diameter, @ruler, @fit.overtones.zeros, mode, spot)
 }
 
 pub fn Report.damper_cells(self, mode: Mode) -> List<Text> {

@@ -39,7 +39,7 @@ test "wherever a random head's damper is printed, the mode moves at least half a
       cells = report.damper_cells(mode)
       for (cell, exact) in [(cells[0], spots.strongest), (cells[1], spots.outermost)] {
         if cell == "center" or cell == "-" { continue }
-        shown = report.diameter.fraction_at(cell) else panic("it's a distance")
+        shown = distance.read_spot(report.diameter, cell) else panic("it's a distance")
         expect movement(mode, shown) >= movement(mode, exact) / 2.0
         if not cell.contains(".") { marks += 1 }
       }
