@@ -109,7 +109,7 @@ fn plot(overtones: Overtones, known: [Known]) -> List<Point> {
 
   var points = List<Point>()
   for i, given in known {
-    mode = overtones.lowest(knowable_count).first_where(each => given.shape == each.shape)
+    mode = overtones.modes[..knowable_count].first_where(each => given.shape == each.shape)
       else fail Refusal.not_knowable(given)
     if known[..i].any(earlier => earlier.shape == mode.shape) { fail Refusal.repeated(given) }
     points.push(Point { ratio: overtones.ratio(mode), hertz: given.hertz })

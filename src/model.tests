@@ -11,6 +11,9 @@ const reference: [u8] = embed "../test/reference/zeros.txt"
 // The first zero of order 0, which gives the lowest pitch.
 const first_zero = 2.404825558
 
+// The list of overtones has to reach this many times the lowest pitch.
+pub const five_octaves = 32.0
+
 pub data Ideal { diameters: Int, circles: Int, ratio: F64 }
 
 pub data Fitted { name: Text, ratio: F64, hertz: F64, shift: F64, basis: Text }

@@ -2,10 +2,7 @@
 import ./shape { Shape }
 import ./zeros { Zeros }
 
-// The list goes up to this many times the lowest pitch, which is five octaves.
-pub const highest_ratio = 32.0
-
-// This is just over highest_ratio times the first zero of order 0.
+// The list ends at this zero. It's just over 32 times the first, so the list covers five octaves.
 const zero_limit = 77.0
 
 // This many Bessel zeros are under zero_limit.
@@ -31,13 +28,6 @@ pub fn Overtones.find() -> Overtones {
   modes = modes_by_pitch(zeros)
   if modes.size != mode_count { fail WrongCount { found: modes.size } }
   Overtones { zeros, modes }
-}
-
-pub fn Overtones.lowest(self, count: Count) -> [Mode] {
-  // There are enough modes for any count that the command line accepts.
-  claim never panics
-
-  @modes[..count]
 }
 
 // The mode's frequency as a multiple of the lowest pitch.

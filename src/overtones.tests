@@ -1,5 +1,6 @@
 import ./bessel { Libm }
 import ./fakes { Cached, Confused, Shifted }
+import ./model
 
 // The ratios are from Fletcher and Rossing, The Physics of Musical Instruments.
 test "the first twelve modes are the textbook's" {
@@ -15,7 +16,7 @@ test "the list rises all the way, and covers five octaves" {
   modes = overtones.modes
   expect modes.size == 734  // This many of the zeros in test/reference/zeros.txt are under 77.
   for i in 1..modes.size { expect modes[i - 1].zero < modes[i].zero }
-  expect highest_ratio * modes[0].zero < overtones.zeros.limit
+  expect model.five_octaves * modes[0].zero < overtones.zeros.limit
 }
 
 test "zeros that interlace, but leave some overtones out of range, give an error" {

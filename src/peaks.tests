@@ -1,3 +1,4 @@
+import ./model
 import ./overtones { Overtones }
 import ./samples { fit_to }
 import ./zeros { Zeros }
@@ -16,8 +17,7 @@ test "the crowded overtones really are closer together than the margin" {
 }
 
 test "the list reaches past every rival of the highest peak that's compared with it" {
-  expect pitch.cents_above(overtones.highest_ratio, crowded_ratio)
-    > matching.tolerance + matching.margin
+  expect pitch.cents_above(model.five_octaves, crowded_ratio) > matching.tolerance + matching.margin
 }
 
 // These are about the flattest and the steepest lines that the limit on shifts allows.

@@ -42,9 +42,7 @@ fn fits_order_zero(row: [F64]) -> Bool {
 fn interlaces(below: [F64], row: [F64]) -> Bool {
   row.size <= below.size and every i in 0..row.size {
     next = below.get(i + 1) else (below[i] + least_gap)
-    below[i] < row[i] < next
-      and row[i] - below[i] >= least_neighbor_gap
-      and next - row[i] >= least_neighbor_gap
+    row[i] - below[i] >= least_neighbor_gap and next - row[i] >= least_neighbor_gap
   }
 }
 
