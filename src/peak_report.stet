@@ -1,5 +1,6 @@
 // Words the verdict on each peak, which peaks.stet has decided.
 import unicode
+import ./bessel
 import ./head { Hertz }
 import ./matching
 import ./peaks {
@@ -22,6 +23,8 @@ fn candidate_rows(report: Report, candidates: [Candidate]) -> List<List<Text>> {
         and are_good_dampers(report, candidate.mode, result[i][3..])
     }
   }
+
+  claim if succeeds { bessel.value never failed }
 
   var rows = List<List<Text>>()
   for candidate in candidates {
@@ -177,6 +180,8 @@ pub fn paragraphs(report: Report, measured: [Hertz]) -> List<Text> {
   claim if succeeds {
     result.size >= measured.size and every i, peak in measured { is_about(result[i], report, peak) }
   }
+
+  claim if succeeds { bessel.value never failed }
 
   var texts = List<Text>(), peaks_by_match = Map<Shape, List<F64>>()
   for peak in measured {

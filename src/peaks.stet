@@ -88,6 +88,25 @@ fn match_with(best: Candidate, all: [Candidate], fit: Fit) -> Match {
 // The modes are in order of pitch, so a peak that's below the first is below them all.
 fn is_below_every_mode(all: [Candidate]) -> Bool { all[0].cents < 0 }
 
+// Taking the rivals by their positions, in rising order, gives each of them once.
+proof fn positions_give_the_rivals(all: [Candidate], positions: [Size], end: Size) {
+  require end <= all.size
+  require every at in positions { at < end }
+  require every i in 1..positions.size { positions[i - 1] < positions[i] }
+  require every at in 0..end { positions.has(at) == is_rival(all, all[at]) }
+
+  claim identical(positions.map(at => all[at]), all[..end].filter(each => is_rival(all, each)))
+
+  if end > 0 {
+    if is_rival(all, all[end - 1]) {
+      prove positions[positions.size - 1] == end - 1
+      positions_give_the_rivals(all, positions[..positions.size - 1], end - 1)
+    } else {
+      positions_give_the_rivals(all, positions, end - 1)
+    }
+  }
+}
+
 pub fn judge(fit: Fit, peak: Hertz) -> Verdict {
   claim is_right(result, fit, peak)
 
@@ -99,9 +118,13 @@ pub fn judge(fit: Fit, peak: Hertz) -> Verdict {
     Candidate { mode, hertz, cents: pitch.cents_above(peak, hertz) }
   })
 
+  prove identical(all[..], candidates_of(fit, peak))
   match matching.choose(all.map(each => Size(each.cents.abs()))) {
     :likely(chosen) => :likely(match_with(all[chosen], all, fit))
-    :ambiguous(rivals) => :ambiguous(rivals.map(at => all[at]))
+    :ambiguous(rivals) => {
+      proof positions_give_the_rivals(all, rivals, all.size)
+      :ambiguous(rivals.map(at => all[at]))
+    }
     :no_fit(nearest) => :no_match(all[nearest], is_below_every_mode(all) and fit.knows_lowest())
   }
 }

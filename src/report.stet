@@ -73,6 +73,8 @@ fn Report.overtone_rows(self, count: Count) -> List<List<Text>> {
     }
   }
 
+  claim if succeeds { bessel.value never failed }
+
   var rows = List<List<Text>>()
   for mode in @fit.lowest(count) {
     hertz = @fit.hertz(mode)

@@ -42,7 +42,12 @@ fn fits_order_zero(row: [F64]) -> Bool {
 fn interlaces(below: [F64], row: [F64]) -> Bool {
   row.size <= below.size and every i in 0..row.size {
     next = below.get(i + 1) else (below[i] + least_gap)
-    row[i] - below[i] >= least_neighbor_gap and next - row[i] >= least_neighbor_gap
+
+    // The gaps imply this order, but the prover doesn't get it from their rounded differences, and
+    // no_zero_is_skipped_or_repeated needs it.
+    below[i] < row[i] < next
+      and row[i] - below[i] >= least_neighbor_gap
+      and next - row[i] >= least_neighbor_gap
   }
 }
 
