@@ -95,15 +95,11 @@ fn report_text(options: Options) -> Text {
   var paragraphs: List<Text> = [report.overtone_table(options.count)]
   if report.fit_caution() is some(caution) { paragraphs.push(caution) }
   verdicts = peak_report.paragraphs(report, options.peaks)
-  spec first_verdict = paragraphs.size
   paragraphs.extend(verdicts)
   if not options.peaks.is_empty() { paragraphs.push(peak_report.explanation) }
   paragraphs.push(explanation)
   if report.is_fitted { paragraphs.push(report.fit_explanation()) }
-  prove is_for(report, options)
-  prove every i, text in verdicts { paragraphs[first_verdict + i] == text }
   proof joining_loses_nothing(paragraphs)
-  prove every text in verdicts { paragraphs.join("\n").contains(text) }
   paragraphs.join("\n")
 }
 

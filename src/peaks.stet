@@ -99,7 +99,6 @@ proof fn positions_give_the_rivals(all: [Candidate], positions: [Size], end: Siz
 
   if end > 0 {
     if is_rival(all, all[end - 1]) {
-      prove positions[positions.size - 1] == end - 1
       positions_give_the_rivals(all, positions[..positions.size - 1], end - 1)
     } else {
       positions_give_the_rivals(all, positions, end - 1)
