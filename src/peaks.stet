@@ -70,6 +70,11 @@ pub spec fn is_right(verdict: Verdict, fit: Fit, peak: Hertz) -> Bool {
   }
 }
 
+fn compare(fit: Fit, peak: Hertz, mode: Mode) -> Candidate {
+  hertz = fit.hertz(mode)
+  Candidate { mode, hertz, cents: pitch.cents_above(peak, hertz) }
+}
+
 fn Candidate.fits(self) -> Bool { @cents.abs() <= matching.tolerance }
 
 // Once she has given a (0,n) mode, the fit has already allowed for any trapped air.
@@ -77,16 +82,17 @@ fn Candidate.may_be_raised(self, fit: Fit) -> Bool {
   @mode.shape.diameters == 0 and 0 < @cents <= greatest_rise and not fit.knows_order_zero()
 }
 
-fn match_with(best: Candidate, all: [Candidate], fit: Fit) -> Match {
+fn match_with(best: Candidate, nearby: [Candidate], fit: Fit) -> Match {
+  others = nearby.filter(each => each.mode != best.mode)
   Match {
     best,
-    lesser: all.filter(each => each.fits() and each.mode != best.mode),
-    raised: all.filter(each => each.may_be_raised(fit) and each.mode != best.mode),
+    lesser: others.filter(each => each.fits()),
+    raised: others.filter(each => each.may_be_raised(fit)),
   }
 }
 
 // The modes are in order of pitch, so a peak that's below the first is below them all.
-fn is_below_every_mode(all: [Candidate]) -> Bool { all[0].cents < 0 }
+fn is_below_every_mode(fit: Fit, peak: Hertz) -> Bool { compare(fit, peak, fit.modes[0]).cents < 0 }
 
 // Taking the rivals by their positions, in rising order, gives each of them once.
 proof fn positions_give_the_rivals(all: [Candidate], positions: [Size], end: Size) {
@@ -112,18 +118,30 @@ pub fn judge(fit: Fit, peak: Hertz) -> Verdict {
   crowding = fit.hertz_at(crowded_ratio)
   if peak > crowding { return :crowded(crowding) }
 
-  all = fit.modes.map(mode => {
-    hertz = fit.hertz(mode)
-    Candidate { mode, hertz, cents: pitch.cents_above(peak, hertz) }
-  })
+  // Only the few modes that matter are made into candidates, since all 734 would be slower.
+  modes = fit.modes
+  offsets = modes.map(mode => pitch.cents_above(peak, fit.hertz(mode)))
+  distances = offsets.map(cents => Size(cents.abs()))
+  spec all = candidates_of(fit, peak)
+  prove every at, each in all {
+    identical(each, compare(fit, peak, modes[at])) and distances[at] == each.cents.abs()
+  }
 
-  prove identical(all[..], candidates_of(fit, peak))
-  match matching.choose(all.map(each => Size(each.cents.abs()))) {
-    :likely(chosen) => :likely(match_with(all[chosen], all, fit))
-    :ambiguous(rivals) => {
-      proof positions_give_the_rivals(all, rivals, all.size)
-      :ambiguous(rivals.map(at => all[at]))
+  match matching.choose(distances) {
+    :likely(chosen) => {
+      reach = max(matching.tolerance, greatest_rise)
+      nearby = matching.within_reach(distances, reach).map(at => compare(fit, peak, modes[at]))
+      :likely(match_with(compare(fit, peak, modes[chosen]), nearby, fit))
     }
-    :no_fit(nearest) => :no_match(all[nearest], is_below_every_mode(all) and fit.knows_lowest())
+    :ambiguous(positions) => {
+      rivals = positions.map(at => compare(fit, peak, modes[at]))
+      prove identical(rivals[..], positions.map(at => all[at]))
+      proof positions_give_the_rivals(all, positions, all.size)
+      :ambiguous(rivals)
+    }
+    :no_fit(nearest) => {
+      doubts_lowest = is_below_every_mode(fit, peak) and fit.knows_lowest()
+      :no_match(compare(fit, peak, modes[nearest]), doubts_lowest)
+    }
   }
 }
