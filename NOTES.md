@@ -34,7 +34,8 @@
   keeps its ideal proportion to the first.
 - Modes with equal fitted pitches, before rounding, go in ideal order.
 - A fit's refusal and its caution go by shifts in whole cents, and look at modes that aren't listed
-  too. The caution is given once, for the first known mode in the table's order that calls for it.
+  too. The caution follows the table, and is given once, for the first known mode in the table's order
+  that calls for it.
 - An overtone's frequency is given to 0.1 Hz, or under 10 Hz to at least three digits. A known mode's
   is printed that way too, but all of its digits are used.
 - Notes are in equal temperament with A4 at 440 Hz, and are spelled with sharps.
@@ -64,5 +65,9 @@
 - A mark is too near where its mode is still if it's within that same sixth of a space of the rim, a
   still circle or a still center. A nearest mark that isn't ruled out is used even if it's across a
   still circle, or "Damper" and "Or at" then agree.
+
+### The C library
+- An order whose zeros break the pattern is searched up to three times, each on a finer grid. Then the
+  search starts over from order 0, and only gives up when that gets no further.
 - If the library's zeros don't come to 734 overtones, or it puts a crest next to a still circle,
-  there's an error and no report.
+  there's an error and no report. If it crashes, there's a message, a stack trace and no report.

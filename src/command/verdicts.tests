@@ -27,7 +27,7 @@ test "each peak gets a verdict, in the order given" with scenarios {
   expect_report("-d 35.5cm -l 110 -n 1 399 205 385", opening)
 }
 
-test "the README's example lists 12 modes, and has a likely match, rivals and no match"
+test "a report lists 12 modes by default, and can have a likely match, rivals and no match"
     with scenarios {
   opening = """
     An ideal 14 in head whose lowest pitch is 110.0 Hz:
